@@ -1,0 +1,16 @@
+# Notes
+
+## Open questions
+- **Who gets a remainder?** SPEC.md says "the earliest declared CPUs", so each share is rounded down and the first few vCPUs get one more microsecond, even one whose share was already whole. That vCPU is then exactly one microsecond over its proportion, which we take to be "within one".
+- **Does credit carry over?** SPEC.md doesn't say. It doesn't: each period starts afresh, with neither savings nor debts.
+- **What does a failed slice cost?** A failed action reports no time, so it's charged none, and its core is free at once.
+- **What if an action reports more time than its slice had?** Charging that could break a cap. So it's charged the whole slice, and its vCPU is parked and reported with the time that it gave.
+- **Who gets the credits once every vCPU is parked?** Nobody could, so the run ends with that period, and the report has fewer periods than were asked for.
+
+## Rules that must always hold
+1. A capped vCPU never uses more than its cap's fraction of a period, rounded down to whole microseconds.
+2. The credits of a period add up to exactly the time that the cores have in it, and remainders go to the earliest declared vCPUs.
+3. Each vCPU's share is within one microsecond of its exact proportion by weight.
+4. No vCPU runs on two cores at once, and no core runs two vCPUs at once.
+5. A free core runs the ready vCPU that has the most credit, and never idles while one is ready.
+6. A vCPU whose action fails is reported and never runs again, and the others carry on.

@@ -1,0 +1,5 @@
+// Runs virtual CPUs on simulated physical cores by weighted credits.
+
+pub module
+
+must be proved
