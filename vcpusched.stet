@@ -3,3 +3,7 @@
 pub module
 
 must be proved
+
+import ./credits
+
+pub type Weight = credits.Weight

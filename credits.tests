@@ -1,0 +1,18 @@
+test split {
+  [1], 30_000            => [30_000]
+  [256, 512, 256], 1_000 => [250, 500, 250]
+  [1, 1, 1], 11          => [4, 4, 3]
+  [1, 2], 0              => [0, 0]
+  [1, 1, 1], 2           => [1, 1, 0]
+}
+
+test "a remainder goes to the earliest weight, and not to the largest fraction" {
+  expect split([1, 9], 1) == [1, 0]
+  expect split([2, 1, 1], 2) == [2, 0, 0]
+}
+
+test "the largest weights and totals don't overflow" {
+  most = Int.max_value()
+  expect split([most, most, most], most) == [most / 3 + 1, most / 3, most / 3]
+  expect split([most, 1], most) == [most, 0]
+}
