@@ -44,3 +44,26 @@ pub fn split(weights: [Weight], total: Int) -> List<Int> {
   for i in 0..left_over { shares[i] += 1 }
   shares
 }
+
+// The most that a vCPU may run in a period, as a fraction of that period. It's never above 1, since
+// a vCPU runs on one core at a time. A cap of 0 means that it never runs.
+pub data Cap { numerator: Int, denominator: Int }
+  where 0 <= numerator <= denominator and denominator >= 1
+
+pub type Percent = Int where 0 <= it <= 100
+
+pub fn Cap.percent(percent: Percent) -> Cap {
+  claim result.numerator * 100 == percent * result.denominator
+
+  Cap { numerator: percent, denominator: 100 }
+}
+
+// The cap's fraction of `period`, rounded down.
+pub fn Cap.allowance(self, period: Int) -> Int {
+  require period >= 0
+
+  claim 0 <= result <= period
+  claim result * @denominator <= period * @numerator < (result + 1) * @denominator
+
+  period.mul_div(@numerator, @denominator, :floor) else never
+}

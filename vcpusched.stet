@@ -6,4 +6,7 @@ must be proved
 
 import ./credits
 
+pub type Percent = credits.Percent
+
 pub type Weight = credits.Weight
+pub type Cap = credits.Cap
