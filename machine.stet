@@ -1,0 +1,222 @@
+// The scheduler's state and its decisions, with no effects. Times here are whole microseconds, and
+// points in time count from the start of the run.
+
+import ./credits { Cap, Weight }
+
+// The longest time that a Duration holds, which is about 36,000 years.
+pub const max_time = 1 << 60
+
+pub type Micros = Int where 0 <= it <= max_time
+
+// One vCPU's settings, and its figures for the current period.
+pub data Account {
+  weight: Weight,
+  cap: Cap?,
+  credit: Micros = 0,
+  // The most that it may use, which is the whole period if it has no cap.
+  allowance: Micros = 0,
+  used: Micros = 0,
+  // When its last slice, and any wait after that, is over.
+  ready_at: Int = 0,
+}
+
+pub data Core { free_at: Micros = 0, busy: Micros = 0 } where busy <= free_at
+
+// A stretch of time on one core, for one vCPU.
+pub data Turn { vcpu: Size, core: Size, start: Micros, length: Micros }
+
+pub type Machine {
+  pub readonly period: Micros,
+  pub readonly slice: Micros,
+  pub readonly period_end: Micros = 0,
+  pub readonly accounts: List<Account>,
+  pub readonly cores: List<Core>,
+  // Each turn so far, with the length that it was charged for.
+  history: ProofOnly<List<Turn>> = proof_only([]),
+}
+  claim @period >= 1 and @slice >= 1
+  claim @accounts.size >= 1 and @cores.size >= 1 and @cores.size * @period <= max_time
+  claim every core in @cores { core.free_at <= @period_end }
+
+  // No vCPU has used more than its cap's fraction of the period.
+  claim every account in @accounts {
+    account.used <= account.allowance and fits_cap(account.allowance, account.cap, @period)
+  }
+
+  // No vCPU runs on two cores at once, and no core runs two vCPUs at once.
+  claim every i, turn in @history {
+    every earlier in 0..i {
+      if @history[earlier].vcpu == turn.vcpu or @history[earlier].core == turn.core {
+        @history[earlier].start + @history[earlier].length <= turn.start
+      }
+    }
+  }
+
+  claim every turn in @history {
+    turn.vcpu < @accounts.size
+      and turn.start + turn.length <= @accounts[turn.vcpu].ready_at
+      and turn.core < @cores.size
+      and turn.start + turn.length <= @cores[turn.core].free_at
+  }
+
+pub spec fn fits_cap(time: Int, cap: Cap?, period: Int) -> Bool {
+  if cap is some(fraction) {
+    time * fraction.denominator <= period * fraction.numerator
+  } else {
+    true
+  }
+}
+
+// Makes a machine whose first period hasn't begun.
+pub fn Machine.new(
+  cores: Size,
+  period: Micros,
+  slice: Micros,
+  take accounts: List<Account>,
+) -> Machine {
+  proved require cores >= 1, period >= 1, slice >= 1, cores * period <= max_time
+  proved require accounts.size >= 1,
+    accounts.all(account => account.used == 0 and account.allowance == 0)
+
+  Machine { period, slice, accounts, cores: List.filled(cores, Core {}) }
+}
+
+// Hands out a new period's credits. Nothing that was saved or overspent carries over.
+pub fn Machine.begin_period(edit self) {
+  proved require @period_end + @period <= max_time
+
+  claim @accounts.sum(account => account.credit) == @cores.size * @period
+  claim @accounts.map(account => Int(account.credit))
+    == credits.split(@accounts.map(account => account.weight), @cores.size * @period)
+
+  shares = credits.split(@accounts.map(account => account.weight), @cores.size * @period)
+  for i, edit account in @accounts {
+    account.credit = shares[i]
+    account.allowance = if account.cap is some(cap) { cap.allowance(@period) } else { @period }
+    account.used = 0
+  }
+
+  for edit core in @cores { core.free_at = @period_end }
+  @period_end += @period
+}
+
+// Returns the turn that starts soonest, or none if nothing more can run in this period.
+pub fn Machine.next_turn(self) -> Turn? {
+  claim if result is some(turn) { @allows(turn) }
+
+  // It goes to the ready vCPU with the most credit left, or the earliest declared of those that
+  // tie.
+  claim if result is some(turn) {
+    every i, other in @accounts {
+      if other.used < other.allowance and other.ready_at <= turn.start {
+        spec chosen = @accounts[turn.vcpu]
+        other.credit - other.used <= chosen.credit - chosen.used - if i < turn.vcpu { 1 } else { 0 }
+      }
+    }
+  }
+
+  // Until then, no core is free while a vCPU is ready.
+  claim every account in @accounts {
+    every core in @cores {
+      if account.used < account.allowance {
+        max(account.ready_at, core.free_at)
+          >= if result is some(turn) { turn.start } else { @period_end }
+      }
+    }
+  }
+
+  start = max(@first_ready_time(), @first_free_time())
+  if start >= @period_end { return none }
+
+  vcpu = @richest_ready_vcpu(start) else panic("a vCPU is ready by the first ready time")
+  core = @cores.find_where(each => each.free_at <= start) else panic("a core is free by then")
+  Turn { vcpu, core, start, length: min(@accounts[vcpu].longest_turn(@slice), @period_end - start) }
+}
+
+// Whether a turn has a ready vCPU and a free core, and ends within both the cap and the period.
+pub spec fn Machine.allows(self, turn: Turn) -> Bool {
+  turn.vcpu < @accounts.size
+    and @accounts[turn.vcpu].ready_at <= turn.start
+    and turn.core < @cores.size
+    and @cores[turn.core].free_at <= turn.start
+    and 1 <= turn.length <= @slice
+    and turn.start + turn.length <= @period_end
+    and @accounts[turn.vcpu].used + turn.length <= @accounts[turn.vcpu].allowance
+}
+
+// Records that a vCPU ran for `used` of its turn, and then left its core to wait for `wait`.
+pub fn Machine.charge(edit self, turn: Turn, used: Micros, wait: Micros) {
+  proved require @allows(turn), used <= turn.length
+
+  claim @accounts[turn.vcpu].used == old @accounts[turn.vcpu].used + used
+  claim @history == old @history + [Turn { ..turn, length: used }]
+
+  end = turn.start + used
+  edit account = @accounts[turn.vcpu]
+  account.used += used
+
+  // A vCPU that neither ran nor waits has nothing to do, and asking it again now would never end.
+  account.ready_at = if used == 0 and wait == 0 { @period_end } else { end + wait }
+
+  @cores[turn.core] = Core { free_at: end, busy: @cores[turn.core].busy + used }
+  @history = proof_only(@history + [Turn { ..turn, length: used }])
+}
+
+// When the first vCPU is ready to run, or the period's end if none will be before that.
+fn Machine.first_ready_time(self) -> Int {
+  claim @accounts.all(account => not account.has_allowance() or result <= account.ready_at)
+  claim result == @period_end or @accounts.any(account => account.is_ready(result))
+
+  var first: Int = @period_end
+  for account in @accounts {
+    if account.has_allowance() { first = min(first, account.ready_at) }
+  }
+
+  first
+}
+
+fn Machine.first_free_time(self) -> Micros {
+  claim @cores.all(core => result <= core.free_at)
+  claim @cores.any(core => core.free_at <= result)
+
+  var first = @cores[0].free_at
+  for core in @cores { first = min(first, core.free_at) }
+  first
+}
+
+fn Machine.richest_ready_vcpu(self, now: Int) -> Size? {
+  claim if result is some(vcpu) { vcpu < @accounts.size and @accounts[vcpu].is_ready(now) }
+
+  claim every i, account in @accounts {
+    if account.is_ready(now) {
+      result is some(vcpu) and (account.balance(), -i) <= (@accounts[vcpu].balance(), -vcpu)
+    }
+  }
+
+  var richest: Size? = none, most = Int.min_value()
+  for i, account in @accounts {
+    invariant most
+      == if richest is some(vcpu) { @accounts[vcpu].balance() } else { Int.min_value() }
+
+    if account.is_ready(now) and account.balance() > most {
+      richest = i
+      most = account.balance()
+    }
+  }
+
+  richest
+}
+
+fn Account.is_ready(self, now: Int) -> Bool { @has_allowance() and @ready_at <= now }
+
+fn Account.has_allowance(self) -> Bool { @used < @allowance }
+
+// The credit that's left. It's negative once the vCPU has run on time that nobody else wanted.
+fn Account.balance(self) -> Int { @credit - @used }
+
+// A turn stops where the credit runs out, so that a vCPU can't spend the share of one that's still
+// in line.
+fn Account.longest_turn(self, slice: Micros) -> Int {
+  length = min(slice, @allowance - @used)
+  if @balance() > 0 { min(length, @balance()) } else { length }
+}

@@ -1,0 +1,61 @@
+import ./credits { Cap }
+
+fn uncapped(weight: Weight) -> Account { Account { weight, cap: none } }
+
+// Runs a period in which every vCPU uses all that it's offered, and returns the turns.
+fn busy_period(edit machine: Machine) -> List<Turn> {
+  var turns = List<Turn>()
+  machine.begin_period()
+  while machine.next_turn() is some(turn) {
+    machine.charge(turn, turn.length, 0)
+    turns.push(turn)
+  }
+
+  turns
+}
+
+test "the vCPU with the most credit runs, and the earliest declared wins a tie" {
+  var machine = Machine.new(1, 40, 10, [uncapped(1), uncapped(3)])
+  expect busy_period(edit machine).map(turn => turn.vcpu) == [1, 1, 0, 1]
+}
+
+test "a turn ends where its vCPU's credit does" {
+  var machine = Machine.new(1, 10, 10, [uncapped(1), uncapped(1), uncapped(1)])
+  expect busy_period(edit machine).map(turn => turn.length) == [4, 3, 3]
+}
+
+test "a vCPU with credit for two cores still runs on one" {
+  var machine = Machine.new(2, 30, 10, [uncapped(1)])
+  expect busy_period(edit machine).map(turn => turn.start) == [0, 10, 20]
+  expect machine.cores.map(core => core.busy) == [30, 0]
+}
+
+test "a cap leaves the core idle, and starts again in each period" {
+  var machine = Machine.new(1, 100, 10, [Account { weight: 1, cap: Cap.percent(25) }])
+  for start in [0, 100] {
+    expect busy_period(edit machine).map(turn => (turn.start - start, turn.length))
+      == [(0, 10), (10, 10), (20, 5)]
+  }
+}
+
+test "time that a capped vCPU can't use goes to one that's out of credit" {
+  var machine = Machine.new(1, 100, 10, [Account { weight: 9, cap: Cap.percent(20) }, uncapped(1)])
+  _ = busy_period(edit machine)
+  expect machine.accounts.map(account => (account.credit, account.used)) == [(90, 20), (10, 80)]
+}
+
+test "a wait frees the core, and can last into a later period" {
+  var machine = Machine.new(1, 100, 10, [uncapped(1)])
+  machine.begin_period()
+  machine.charge(machine.next_turn() else panic("it's ready"), 4, 190)
+  expect machine.next_turn() is none
+  expect busy_period(edit machine) == [Turn { vcpu: 0, core: 0, start: 194, length: 6 }]
+}
+
+test "a vCPU with nothing to do sits out the rest of the period" {
+  var machine = Machine.new(1, 100, 10, [uncapped(1)])
+  machine.begin_period()
+  machine.charge(machine.next_turn() else panic("it's ready"), 0, 0)
+  expect machine.next_turn() is none
+  expect busy_period(edit machine).size == 10
+}
