@@ -4,23 +4,28 @@
 // A vCPU's share of the credits is its weight over the sum of the weights.
 pub type Weight = Int where it >= 1
 
+// A weight, or 0 for a vCPU that takes no part in a split.
+pub type Stake = Int where it >= 0
+
 // Splits `total` in proportion to `weights`. Each share is rounded down, and what that leaves over
-// goes to the earliest weights, one microsecond each.
-pub fn split(weights: [Weight], total: Int) -> List<Int> {
-  require not weights.is_empty(), total >= 0
+// goes to the earliest weights that aren't 0, one microsecond each.
+pub fn split(weights: [Stake], total: Int) -> List<Int> {
+  require weights.any(weight => weight > 0), total >= 0
 
   claim result.size == weights.size and result.sum() == total
-  claim every share in result { 0 <= share <= total }
+  claim every i, share in result {
+    0 <= share <= if weights[i] == 0 { 0 } else { total }
+  }
 
   // Each share is within one of its exact proportion, total * weight / weights.sum().
   claim every i, share in result {
     (share - 1) * weights.sum() <= total * weights[i] < (share + 1) * weights.sum()
   }
 
-  // A share only gets a remainder if every earlier one did.
+  // A share only gets a remainder if every earlier one that takes part did.
   claim every i in 0..result.size {
     every earlier in 0..i {
-      if result[i] * weights.sum() > total * weights[i] {
+      if result[i] * weights.sum() > total * weights[i] and weights[earlier] > 0 {
         result[earlier] * weights.sum() > total * weights[earlier]
       }
     }
@@ -33,7 +38,8 @@ pub fn split(weights: [Weight], total: Int) -> List<Int> {
   for at, weight in weights {
     invariant shares.size == at and left_over == total - shares.sum()
     invariant shares.sum() * whole <= total * weights[..at].sum()
-    invariant total * weights[..at].sum() <= shares.sum() * whole + at * (whole - 1)
+    invariant total * weights[..at].sum()
+      <= (shares.sum() + weights[..at].count(each => each > 0)) * whole
     invariant every i, share in shares { share * whole <= total * weights[i] < (share + 1) * whole }
 
     share = Int(i128(total) * weight / whole)
@@ -41,7 +47,33 @@ pub fn split(weights: [Weight], total: Int) -> List<Int> {
     left_over -= share
   }
 
-  for i in 0..left_over { shares[i] += 1 }
+  spec rounded_down = shares
+  for at, weight in weights {
+    invariant shares.size == weights.size and left_over == total - shares.sum()
+    invariant 0 <= left_over <= weights[at..].count(each => each > 0)
+    invariant every i in at..shares.size { shares[i] == rounded_down[i] }
+    invariant every i in 0..at {
+      shares[i] == rounded_down[i] or (weights[i] > 0 and shares[i] == rounded_down[i] + 1)
+    }
+
+    invariant every i in 0..at {
+      if weights[i] > 0 and shares[i] == rounded_down[i] { left_over == 0 }
+    }
+
+    invariant every i in 0..at {
+      every earlier in 0..i {
+        if shares[i] > rounded_down[i] and weights[earlier] > 0 {
+          shares[earlier] > rounded_down[earlier]
+        }
+      }
+    }
+
+    if weight > 0 and left_over > 0 {
+      shares[at] += 1
+      left_over -= 1
+    }
+  }
+
   shares
 }
 

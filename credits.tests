@@ -11,6 +11,8 @@ test "a remainder goes to the earliest weight, and not to the largest fraction" 
   expect split([2, 1, 1], 2) == [2, 0, 0]
 }
 
+test "a weight of 0 gets no remainder" { expect split([0, 1, 0, 1, 1], 5) == [0, 2, 0, 2, 1] }
+
 test "the largest weights and totals don't overflow" {
   most = Int.max_value()
   expect split([most, most, most], most) == [most / 3 + 1, most / 3, most / 3]

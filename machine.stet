@@ -18,6 +18,7 @@ pub data Account {
   used: Micros = 0,
   // When its last slice, and any wait after that, is over.
   ready_at: Int = 0,
+  is_parked: Bool = false,
 }
 
 pub data Core { free_at: Micros = 0, busy: Micros = 0 } where busy <= free_at
@@ -41,6 +42,21 @@ pub type Machine {
   // No vCPU has used more than its cap's fraction of the period.
   claim every account in @accounts {
     account.used <= account.allowance and fits_cap(account.allowance, account.cap, @period)
+  }
+
+  // Once a period has begun, its credits add up to the time that the cores have in it.
+  claim @period_end == 0 or @accounts.sum(account => account.credit) == @cores.size * @period
+
+  // The settings never change, and a parked vCPU stays parked.
+  claim every method {
+    @period == old @period
+      and @cores.size == old @cores.size
+      and @accounts.size == old @accounts.size
+      and every i, before in old @accounts {
+        @accounts[i].weight == before.weight
+          and @accounts[i].cap == before.cap
+          and (@accounts[i].is_parked or not before.is_parked)
+      }
   }
 
   // No vCPU runs on two cores at once, and no core runs two vCPUs at once.
@@ -83,13 +99,22 @@ pub fn Machine.new(
 
 // Hands out a new period's credits. Nothing that was saved or overspent carries over.
 pub fn Machine.begin_period(edit self) {
-  proved require @period_end + @period <= max_time
+  proved require @period_end + @period <= max_time, not @is_all_parked()
 
-  claim @accounts.sum(account => account.credit) == @cores.size * @period
+  claim @period_end == old @period_end + @period
   claim @accounts.map(account => Int(account.credit))
-    == credits.split(@accounts.map(account => account.weight), @cores.size * @period)
+    == credits.split(@accounts.map(account => account.stake()), @cores.size * @period)
 
-  shares = credits.split(@accounts.map(account => account.weight), @cores.size * @period)
+  // Each vCPU may use all that its cap allows, and its wait carries on.
+  claim every i, account in @accounts {
+    account.used == 0
+      and account.ready_at == old @accounts[i].ready_at
+      and account.is_parked == old @accounts[i].is_parked
+      and (account.allowance == @period
+        or not fits_cap(account.allowance + 1, account.cap, @period))
+  }
+
+  shares = credits.split(@accounts.map(account => account.stake()), @cores.size * @period)
   for i, edit account in @accounts {
     account.credit = shares[i]
     account.allowance = if account.cap is some(cap) { cap.allowance(@period) } else { @period }
@@ -108,7 +133,7 @@ pub fn Machine.next_turn(self) -> Turn? {
   // tie.
   claim if result is some(turn) {
     every i, other in @accounts {
-      if other.used < other.allowance and other.ready_at <= turn.start {
+      if not other.is_parked and other.used < other.allowance and other.ready_at <= turn.start {
         spec chosen = @accounts[turn.vcpu]
         other.credit - other.used <= chosen.credit - chosen.used - if i < turn.vcpu { 1 } else { 0 }
       }
@@ -118,7 +143,7 @@ pub fn Machine.next_turn(self) -> Turn? {
   // Until then, no core is free while a vCPU is ready.
   claim every account in @accounts {
     every core in @cores {
-      if account.used < account.allowance {
+      if not account.is_parked and account.used < account.allowance {
         max(account.ready_at, core.free_at)
           >= if result is some(turn) { turn.start } else { @period_end }
       }
@@ -136,6 +161,7 @@ pub fn Machine.next_turn(self) -> Turn? {
 // Whether a turn has a ready vCPU and a free core, and ends within both the cap and the period.
 pub spec fn Machine.allows(self, turn: Turn) -> Bool {
   turn.vcpu < @accounts.size
+    and not @accounts[turn.vcpu].is_parked
     and @accounts[turn.vcpu].ready_at <= turn.start
     and turn.core < @cores.size
     and @cores[turn.core].free_at <= turn.start
@@ -162,14 +188,27 @@ pub fn Machine.charge(edit self, turn: Turn, used: Micros, wait: Micros) {
   @history = proof_only(@history + [Turn { ..turn, length: used }])
 }
 
+// Takes a vCPU out of the run. It gets no more turns, and no credits after this period's.
+pub fn Machine.park(edit self, vcpu: Size) {
+  proved require vcpu < @accounts.size
+
+  claim every i, account in @accounts {
+    account.is_parked == (i == vcpu or old @accounts[i].is_parked)
+  }
+
+  @accounts[vcpu].is_parked = true
+}
+
+pub fn Machine.is_all_parked(self) -> Bool { @accounts.all(account => account.is_parked) }
+
 // When the first vCPU is ready to run, or the period's end if none will be before that.
 fn Machine.first_ready_time(self) -> Int {
-  claim @accounts.all(account => not account.has_allowance() or result <= account.ready_at)
+  claim @accounts.all(account => not account.may_run() or result <= account.ready_at)
   claim result == @period_end or @accounts.any(account => account.is_ready(result))
 
   var first: Int = @period_end
   for account in @accounts {
-    if account.has_allowance() { first = min(first, account.ready_at) }
+    if account.may_run() { first = min(first, account.ready_at) }
   }
 
   first
@@ -207,9 +246,13 @@ fn Machine.richest_ready_vcpu(self, now: Int) -> Size? {
   richest
 }
 
-fn Account.is_ready(self, now: Int) -> Bool { @has_allowance() and @ready_at <= now }
+fn Account.stake(self) -> credits.Stake {
+  if @is_parked { 0 } else { @weight }
+}
 
-fn Account.has_allowance(self) -> Bool { @used < @allowance }
+fn Account.is_ready(self, now: Int) -> Bool { @may_run() and @ready_at <= now }
+
+fn Account.may_run(self) -> Bool { not @is_parked and @used < @allowance }
 
 // The credit that's left. It's negative once the vCPU has run on time that nobody else wanted.
 fn Account.balance(self) -> Int { @credit - @used }

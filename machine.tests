@@ -59,3 +59,12 @@ test "a vCPU with nothing to do sits out the rest of the period" {
   expect machine.next_turn() is none
   expect busy_period(edit machine).size == 10
 }
+
+test "a parked vCPU gets no more turns, and the others share its later credits" {
+  var machine = Machine.new(1, 11, 10, [uncapped(5), uncapped(1), uncapped(1)])
+  machine.begin_period()
+  machine.park(0)
+  expect machine.next_turn()?.vcpu == 1
+  expect busy_period(edit machine).all(turn => turn.vcpu != 0)
+  expect machine.accounts.map(account => account.credit) == [0, 6, 5]
+}
