@@ -47,16 +47,11 @@ pub type Machine {
   // Once a period has begun, its credits add up to the time that the cores have in it.
   claim @period_end == 0 or @accounts.sum(account => account.credit) == @cores.size * @period
 
-  // The settings never change, and a parked vCPU stays parked.
+  claim every method { @has_settings_of(old self) }
+
+  // A parked vCPU stays parked.
   claim every method {
-    @period == old @period
-      and @cores.size == old @cores.size
-      and @accounts.size == old @accounts.size
-      and every i, before in old @accounts {
-        @accounts[i].weight == before.weight
-          and @accounts[i].cap == before.cap
-          and (@accounts[i].is_parked or not before.is_parked)
-      }
+    every i, before in old @accounts { @accounts[i].is_parked or not before.is_parked }
   }
 
   // No vCPU runs on two cores at once, and no core runs two vCPUs at once.
@@ -74,6 +69,17 @@ pub type Machine {
       and turn.core < @cores.size
       and turn.start + turn.length <= @cores[turn.core].free_at
   }
+
+pub spec fn Machine.has_settings_of(self, other: Machine) -> Bool {
+  @period == other.period
+    and @cores.size == other.cores.size
+    and @accounts.size == other.accounts.size
+    and every i, account in other.accounts {
+      @accounts[i].weight == account.weight and @accounts[i].cap == account.cap
+    }
+}
+
+pub spec fn Machine.caps(self) -> [Cap?] { @accounts.map(account => account.cap) }
 
 pub spec fn fits_cap(time: Int, cap: Cap?, period: Int) -> Bool {
   if cap is some(fraction) {

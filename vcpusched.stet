@@ -1,12 +1,168 @@
 // Runs virtual CPUs on simulated physical cores by weighted credits.
+//
+// Time is simulated. It passes by what the work actions report, and not by how long they take.
 
 pub module
 
 must be proved
 
+import runs
 import ./credits
-
-pub type Percent = credits.Percent
+import ./machine { Account, Machine, Micros, Turn, max_time }
+import ./report
 
 pub type Weight = credits.Weight
 pub type Cap = credits.Cap
+pub type Percent = credits.Percent
+pub type Report = report.Report
+pub type VcpuReport = report.VcpuReport
+pub type Usage = report.Usage
+pub type Parking = report.Parking
+pub type Cause = report.Cause
+
+pub type Count = Int where it >= 1
+pub type Length = Duration where it > 0s
+
+// The physical machine. `period` is the accounting period, and `slice` is the longest that a vCPU
+// keeps a core before the scheduler chooses again.
+pub data Host { cores: Count, period: Length = 30ms, slice: Length = 1ms }
+
+pub data Vcpu {
+  name: Text,
+  weight: Weight,
+  cap: Cap? = none,
+  // Runs one slice. It may use ports and wait, and if it fails, the vCPU is parked.
+  work: later fn(TimeSlice) -> Outcome fails Fault,
+}
+
+// What an action is offered: up to `length` on one core, from `start` after the run began.
+pub data TimeSlice { period: Size, core: Size, start: Duration, length: Duration }
+
+// What an action did with its slice. After `used`, the vCPU leaves its core, and isn't ready again
+// for `wait`, as when it reads a disk. If both are 0, it's idle for the rest of the period.
+pub data Outcome { used: Duration, wait: Duration = 0s }
+
+// An action's failure.
+pub data Fault { reason: Text }
+
+pub type RunError = no_vcpus | too_long
+
+RunError is Shown {
+  fn text(self) -> Text {
+    match self {
+      :no_vcpus => "there are no vCPUs to run"
+      :too_long => "the run has more core time than a Duration holds"
+    }
+  }
+}
+
+// Runs the vCPUs that `declare` returns for `periods` accounting periods, or until the end of the
+// period in which the last of them is parked. Their actions are called one at a time, in the order
+// that their slices start.
+pub fn run(host: Host, periods: Count, declare: scope fn() -> List<Vcpu>) -> Report fails RunError {
+  claim if succeeds { keeps_the_books(result, host) }
+
+  runs.keeping(() => run_vcpus(host, periods, declare()))
+}
+
+// In every period the credits add up to the cores' time, and each vCPU stays within its cap.
+pub spec fn keeps_the_books(report: Report, host: Host) -> Bool {
+  caps = report.vcpus.map(vcpu => vcpu.cap)
+  every usage in report.periods {
+    is_sound_period(usage, caps, host.cores, host.period.micros())
+  }
+}
+
+spec fn is_sound_period(usage: [Usage], caps: [Cap?], cores: Int, period: Int) -> Bool {
+  usage.size == caps.size
+    and usage.sum(each => each.credit.micros()) == cores * period
+    and every i, cap in caps { machine.fits_cap(usage[i].used.micros(), cap, period) }
+}
+
+fn run_vcpus(host: Host, periods: Count, vcpus: [Vcpu]) -> Report fails RunError {
+  spec caps = vcpus.map(vcpu => vcpu.cap)
+
+  claim if succeeds {
+    keeps_the_books(result, host) and result.vcpus.map(row => row.cap) == caps
+  }
+
+  if vcpus.is_empty() { fail :no_vcpus }
+  period = host.period.micros()
+  if host.cores > max_time / period / periods { fail :too_long }
+  prove host.cores * periods * period <= max_time
+  prove periods * period <= max_time and host.cores * period <= max_time
+
+  accounts = vcpus.map(vcpu => Account { weight: vcpu.weight, cap: vcpu.cap })
+  var state = Machine.new(host.cores, period, host.slice.micros(), accounts)
+  var rows = vcpus.map(vcpu => VcpuReport { name: vcpu.name, weight: vcpu.weight, cap: vcpu.cap })
+  var usage = List<List<Usage>>()
+  for number in 0..periods {
+    invariant state.period == period and state.cores.size == host.cores
+    invariant state.period_end == number * period
+    invariant state.caps() == caps and rows.map(row => row.cap) == caps
+    invariant every earlier in usage { is_sound_period(earlier, caps, host.cores, period) }
+
+    if state.is_all_parked() { break }
+    run_period(edit state, edit rows, vcpus, number)
+    usage.push(period_usage(state))
+  }
+
+  cores = state.cores.map(core => core.busy * 1us)
+  Report { period: host.period, vcpus: rows, periods: usage, cores }
+}
+
+fn run_period(edit state: Machine, edit rows: [VcpuReport], vcpus: [Vcpu], number: Size) {
+  proved require state.period_end + state.period <= max_time, not state.is_all_parked()
+
+  claim state.has_settings_of(old state) and state.period_end == old state.period_end + state.period
+  claim rows.map(row => row.cap) == (old rows).map(row => row.cap)
+
+  state.begin_period()
+  while state.next_turn() is some(turn) {
+    invariant state.has_settings_of(old state)
+      and state.period_end == old state.period_end + state.period
+    invariant rows.map(row => row.cap) == (old rows).map(row => row.cap)
+
+    if run_turn(edit state, vcpus[turn.vcpu], turn, number) is some(cause) {
+      rows[turn.vcpu].parking = Parking { period: number, at: turn.start * 1us, cause }
+    }
+  }
+}
+
+fn period_usage(state: Machine) -> List<Usage> {
+  proved require state.period_end > 0
+
+  claim is_sound_period(result, state.caps(), state.cores.size, state.period)
+
+  state.accounts.map(account => Usage { credit: account.credit * 1us, used: account.used * 1us })
+}
+
+// Calls a vCPU's action and charges it. If that parks the vCPU, it returns why.
+fn run_turn(edit state: Machine, vcpu: Vcpu, turn: Turn, period: Size) -> Cause? {
+  proved require state.allows(turn)
+
+  claim state.has_settings_of(old state) and state.period_end == old state.period_end
+  claim state.accounts[turn.vcpu].is_parked == (result is not none)
+
+  slice = TimeSlice { period, core: turn.core, start: turn.start * 1us, length: turn.length * 1us }
+  outcome = vcpu.work(slice) catch fault {
+    state.park(turn.vcpu)
+    return :failed(fault.reason)
+  }
+
+  least = min(outcome.used, outcome.wait)
+  if least < 0s {
+    state.park(turn.vcpu)
+    return :negative_time(least)
+  }
+
+  if outcome.used > slice.length {
+    // The core is taken back when the slice ends, or the cap could be broken.
+    state.charge(turn, turn.length, 0)
+    state.park(turn.vcpu)
+    return :overran(outcome.used)
+  }
+
+  state.charge(turn, outcome.used.micros(), outcome.wait.micros())
+  none
+}

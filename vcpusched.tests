@@ -1,0 +1,102 @@
+import tasks
+
+const one_core = Host { cores: 1, period: 10ms }
+
+fn busy(slice: TimeSlice) -> Outcome { Outcome { used: slice.length } }
+
+fn fails_from(slice: TimeSlice, start: Duration) -> Outcome fails Fault {
+  if slice.start >= start { fail Fault { reason: "bad sector" } }
+  busy(slice)
+}
+
+fn used_by(report: Report, vcpu: Size) -> List<Duration> {
+  report.periods.map(usage => usage[vcpu].used)
+}
+
+test "busy vCPUs share the cores by weight, up to their caps" {
+  report = run(Host { cores: 2 }, 10, () => [
+    Vcpu { name: "web", weight: 2, work: busy },
+    Vcpu { name: "db", weight: 2, work: busy },
+    Vcpu { name: "batch", weight: 2, cap: Cap.percent(20), work: busy },
+  ])
+
+  expect report.vcpus.map(vcpu => vcpu.name) == ["web", "db", "batch"]
+  expect used_by(report, 2) == List.filled(10, 6ms)
+  expect report.total(0) == Usage { credit: 200ms, used: 270ms }
+  expect report.total(1) == Usage { credit: 200ms, used: 270ms }
+  expect report.cores == [300ms, 300ms]
+}
+
+test "a vCPU whose action fails is parked, and the others carry on" {
+  report = run(one_core, 3, () => [
+    Vcpu { name: "flaky", weight: 1, work: fails_from(_, 12ms) },
+    Vcpu { name: "steady", weight: 1, work: busy },
+  ])
+
+  expect report.vcpus[0].parking == Parking { period: 1, at: 12ms, cause: :failed("bad sector") }
+  expect report.vcpus[1].parking is none
+  expect used_by(report, 0) == [5ms, 1ms, 0ms] and used_by(report, 1) == [5ms, 9ms, 10ms]
+  expect report.periods[2].map(usage => usage.credit) == [0ms, 10ms]
+}
+
+test "the run ends with the period in which the last vCPU is parked" {
+  report = run(one_core, 5, () => [Vcpu { name: "a", weight: 1, work: fails_from(_, 12ms) }])
+  expect used_by(report, 0) == [10ms, 2ms]
+}
+
+test "an action that reports more than its slice can't break its cap" {
+  report = run(one_core, 2, () => [
+    Vcpu { name: "greedy", weight: 1, cap: Cap.percent(5), work: _ => Outcome { used: 501us } },
+  ])
+
+  expect used_by(report, 0) == [500us]
+  expect report.vcpus[0].parking?.cause == :overran(501us)
+}
+
+test "an action that reports a negative time is parked, and earns nothing by it" {
+  outcome = each(Outcome { used: -1us }, Outcome { used: 1ms, wait: -1us })
+  report = run(one_core, 2, () => [Vcpu { name: "a", weight: 1, work: _ => outcome }])
+  expect used_by(report, 0) == [0s]
+  expect report.vcpus[0].parking?.cause == :negative_time(-1us)
+}
+
+test "a vCPU that waits for a disk leaves its core to the others" {
+  report = run(one_core, 2, () => [
+    Vcpu { name: "reader", weight: 1, work: _ => Outcome { used: 1ms, wait: 13ms } },
+    Vcpu { name: "steady", weight: 1, work: busy },
+  ])
+
+  expect used_by(report, 0) == [1ms, 1ms] and used_by(report, 1) == [9ms, 9ms]
+}
+
+test "a vCPU can wait for ever" {
+  report = run(one_core, 2, () => [
+    Vcpu { name: "a", weight: 1, work: _ => Outcome { used: 1ms, wait: forever } },
+  ])
+
+  expect used_by(report, 0) == [1ms, 0ms]
+}
+
+test "the time that an action really waits isn't simulated time" {
+  report = run(one_core, 1, () => [
+    Vcpu {
+      name: "a",
+      weight: 1,
+      work: slice => {
+        _ = tasks.sleep(1m)
+        busy(slice)
+      },
+    },
+  ])
+
+  expect used_by(report, 0) == [10ms]
+}
+
+test "a run needs a vCPU" { expect run(one_core, 1, () => []) fails :no_vcpus }
+
+test "a run may have all the core time that a Duration holds, and no more" {
+  host = Host { cores: 2, period: (1 << 58) * 1us, slice: forever }
+  report = run(host, 2, () => [Vcpu { name: "a", weight: 1, work: busy }])
+  expect report.total(0) == Usage { credit: (1 << 60) * 1us, used: (1 << 59) * 1us }
+  expect run(host, 3, () => [Vcpu { name: "a", weight: 1, work: busy }]) fails :too_long
+}
