@@ -7,6 +7,7 @@ pub module
 must be proved
 
 import runs
+import tasks
 import ./credits
 import ./machine { Account, Machine, Micros, Turn, max_time }
 import ./report
@@ -45,21 +46,23 @@ pub data Outcome { used: Duration, wait: Duration = 0s }
 // An action's failure.
 pub data Fault { reason: Text }
 
-pub type RunError = no_vcpus | too_long
+pub type RunError = no_vcpus | too_long | canceled
 
 RunError is Shown {
   fn text(self) -> Text {
     match self {
       :no_vcpus => "there are no vCPUs to run"
       :too_long => "the run has more core time than a Duration holds"
+      :canceled => "the run was canceled, or passed its deadline"
     }
   }
 }
 
 // Runs the vCPUs that `declare` returns for `periods` accounting periods, or until the end of the
 // period in which the last of them is parked. Their actions are called one at a time, in the order
-// that their slices start.
-pub fn run(host: Host, periods: Count, declare: scope fn() -> List<Vcpu>) -> Report fails RunError {
+// that their slices start. It fails with `:canceled` if its task is canceled or passes a deadline.
+pub fn run(host: Host, periods: Count, declare: scope fn() -> List<Vcpu>) -> Report fails RunError
+    uses tasks {
   claim if succeeds { keeps_the_books(result, host) }
 
   runs.keeping(() => run_vcpus(host, periods, declare()))
@@ -103,6 +106,7 @@ fn run_vcpus(host: Host, periods: Count, vcpus: [Vcpu]) -> Report fails RunError
     invariant every earlier in usage { is_sound_period(earlier, caps, host.cores, period) }
 
     if state.is_all_parked() { break }
+    stop_if_canceled()
     run_period(edit state, edit rows, vcpus, number)
     usage.push(period_usage(state))
   }
@@ -126,7 +130,14 @@ fn run_period(edit state: Machine, edit rows: [VcpuReport], vcpus: [Vcpu], numbe
     if run_turn(edit state, vcpus[turn.vcpu], turn, number) is some(cause) {
       rows[turn.vcpu].parking = Parking { period: number, at: turn.start * 1us, cause }
     }
+
+    stop_if_canceled()
   }
+}
+
+// A cancel makes the actions' waits fail, so carrying on would report healthy vCPUs as parked.
+fn stop_if_canceled() {
+  if not tasks.yield_now() { fail RunError.canceled }
 }
 
 fn period_usage(state: Machine) -> List<Usage> {

@@ -100,3 +100,14 @@ test "a run may have all the core time that a Duration holds, and no more" {
   expect report.total(0) == Usage { credit: (1 << 60) * 1us, used: (1 << 59) * 1us }
   expect run(host, 3, () => [Vcpu { name: "a", weight: 1, work: busy }]) fails :too_long
 }
+
+fn reads_slowly(slice: TimeSlice) -> Outcome fails Fault {
+  if tasks.sleep(1s) is not :woke { fail Fault { reason: "interrupted" } }
+  busy(slice)
+}
+
+test "a deadline ends the run, and isn't blamed on a vCPU" {
+  expect tasks.limit_waits(2500ms, () => {
+    run(one_core, 1, () => [Vcpu { name: "a", weight: 1, work: reads_slowly }])
+  }) fails :canceled
+}
