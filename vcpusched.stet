@@ -68,6 +68,22 @@ pub fn run(host: Host, periods: Count, declare: scope fn() -> List<Vcpu>) -> Rep
   runs.keeping(() => run_vcpus(host, periods, declare()))
 }
 
+// Splits `total` by weight, as a run splits each period's core time. Each share is rounded down to
+// whole microseconds, and the earliest weights get one more each until none are left over.
+pub fn split(weights: [Weight], total: Duration) -> List<Duration> {
+  require not weights.is_empty(), total >= 0s
+
+  claim result.size == weights.size and result.sum(share => share.micros()) == total.micros()
+  claim every i, share in result {
+    (share.micros() - 1) * weights.sum()
+      <= total.micros() * weights[i]
+      < (share.micros() + 1) * weights.sum()
+  }
+
+  credits.split(weights.map(weight => credits.Stake(weight)), total.micros())
+    .map(share => share * 1us)
+}
+
 // In every period the credits add up to the cores' time, and each vCPU stays within its cap.
 pub spec fn keeps_the_books(report: Report, host: Host) -> Bool {
   caps = report.vcpus.map(vcpu => vcpu.cap)

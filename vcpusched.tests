@@ -111,3 +111,8 @@ test "a deadline ends the run, and isn't blamed on a vCPU" {
     run(one_core, 1, () => [Vcpu { name: "a", weight: 1, work: reads_slowly }])
   }) fails :canceled
 }
+
+test split {
+  [1, 2, 1], 30ms => [7500us, 15ms, 7500us]
+  [1, 1, 1], 10ms => [3334us, 3333us, 3333us]
+}
