@@ -1,0 +1,185 @@
+// Compares the scheduler with a slow model that steps through a run one microsecond at a time.
+
+import vcpusched { Cap, Fault, Host, Outcome, Report, TimeSlice, Vcpu }
+
+type Small = Int where 1 <= it <= 12
+type Few = Int where 1 <= it <= 4
+type Sevenths = Int where 0 <= it <= 7
+
+// What a guest does with a slice. Its script repeats.
+type Step = busy | brief(Few) | read(Few, Small) | sleep(Small) | idle | overrun | crash
+type Script = List<Step> where 1 <= it.size <= 6
+
+data Guest { weight: Small, cap: Sevenths?, script: Script }
+
+type Guests = List<Guest> where 1 <= it.size <= 6
+
+data Setup { cores: Few, period: Small, slice: Few, periods: Few, guests: Guests }
+data Call { vcpu: Int, core: Int, start: Int, length: Int, used: Int }
+
+// The time that a step reports and the wait after it, or none if it fails.
+fn answer(step: Step, length: Int) -> (Int, Int)? {
+  match step {
+    :busy => (length, 0)
+    :brief(time) => (min(time, length), 0)
+    :read(time, wait) => (min(time, length), wait)
+    :sleep(wait) => (0, wait)
+    :idle => (0, 0)
+    :overrun => (length + 1, 0)
+    :crash => none
+  }
+}
+
+fn next_step(guest: Guest, vcpu: Int, calls: [Call]) -> Step {
+  guest.script[calls.count(call => call.vcpu == vcpu) % guest.script.size]
+}
+
+shared port Recorder = Recording { add, so_far }
+
+type Recording { seen: List<Call> = [] }
+
+fn Recording.add(edit self, call: Call) { @seen.push(call) }
+fn Recording.so_far(self) -> List<Call> { @seen }
+
+fn act(slice: TimeSlice, guest: Guest, vcpu: Int) -> Outcome fails Fault {
+  length = slice.length.micros()
+  reply = answer(next_step(guest, vcpu, Recorder.so_far()), length)
+  used = if reply is some((time, _)) { min(time, length) } else { 0 }
+  Recorder.add(Call { vcpu, core: slice.core, start: slice.start.micros(), length, used })
+
+  (time, wait) = reply else fail Fault { reason: "crashed" }
+  Outcome { used: time * 1us, wait: wait * 1us }
+}
+
+fn declare(guests: [Guest]) -> List<Vcpu> {
+  var vcpus = List<Vcpu>()
+  for i, guest in guests {
+    cap = guest.cap.map(numerator => Cap { numerator, denominator: 7 })
+    vcpus.push(Vcpu { name: "{i}", weight: guest.weight, cap, work: slice => act(slice, guest, i) })
+  }
+
+  vcpus
+}
+
+fn run_for_real(setup: Setup) -> (Report, List<Call>) {
+  host = Host { cores: setup.cores, period: setup.period * 1us, slice: setup.slice * 1us }
+  with Recorder = Recording {} {
+    report = vcpusched.run(host, setup.periods, () => declare(setup.guests))
+    (report, Recorder.so_far())
+  }
+}
+
+data ModelVcpu { credit: Int = 0, used: Int = 0, away_until: Int = 0, parked_at: Int? = none }
+
+data Model { vcpus: List<ModelVcpu>, calls: List<Call> = [], periods: List<List<(Int, Int)>> = [] }
+
+fn run_model(setup: Setup) -> Model {
+  var model = Model { vcpus: List.filled(setup.guests.size, ModelVcpu {}) }
+  for number in 0..setup.periods {
+    if model.vcpus.all(vcpu => vcpu.parked_at is not none) { break }
+    model.hand_out(setup)
+    end = (number + 1) * setup.period
+    for now in number * setup.period..end {
+      for core in 0..setup.cores {
+        while model.is_free(core, now) and model.choose(setup, now) is some(vcpu) {
+          model.dispatch(setup, vcpu, core, now, end)
+        }
+      }
+    }
+
+    model.periods.push(model.vcpus.map(vcpu => (vcpu.credit, vcpu.used)))
+  }
+
+  model
+}
+
+fn Model.hand_out(edit self, setup: Setup) {
+  var live = List<Int>()
+  for i in 0..@vcpus.size {
+    @vcpus[i].credit = 0
+    @vcpus[i].used = 0
+    if @vcpus[i].parked_at is none { live.push(i) }
+  }
+
+  total = setup.cores * setup.period
+  whole = live.sum(i => setup.guests[i].weight)
+  for i in live { @vcpus[i].credit = total * setup.guests[i].weight / whole }
+  for i in live {
+    if @vcpus.sum(vcpu => vcpu.credit) < total { @vcpus[i].credit += 1 }
+  }
+}
+
+fn Model.is_free(self, core: Int, now: Int) -> Bool {
+  @calls.all(call => call.core != core or call.start + call.used <= now)
+}
+
+fn limit_of(setup: Setup, vcpu: Int) -> Int { setup.period * (setup.guests[vcpu].cap else 7) / 7 }
+
+fn Model.choose(self, setup: Setup, now: Int) -> Int? {
+  var ready = List<(Int, Int)>()
+  for i, vcpu in @vcpus {
+    if vcpu.parked_at is none and vcpu.away_until <= now and vcpu.used < limit_of(setup, i) {
+      ready.push((vcpu.used - vcpu.credit, i))
+    }
+  }
+
+  ready.sort()
+  ready.first()?.1
+}
+
+fn Model.dispatch(edit self, setup: Setup, index: Int, core: Int, now: Int, end: Int) {
+  edit vcpu = @vcpus[index]
+  var length = 1
+  while length < setup.slice
+      and now + length < end
+      and vcpu.used + length < limit_of(setup, index)
+      and vcpu.used + length != vcpu.credit {
+    length += 1
+  }
+
+  step = next_step(setup.guests[index], index, @calls)
+  (time, wait) = answer(step, length) else (0, 0)
+  used = min(time, length)
+  vcpu.used += used
+  vcpu.away_until = if step is :idle { end } else { now + used + wait }
+  if step is :crash | :overrun { vcpu.parked_at = now }
+  @calls.push(Call { vcpu: index, core, start: now, length, used })
+}
+
+test "a run offers the model's slices, and reports the model's figures" (setup: Setup) {
+  (report, calls) = run_for_real(setup)
+  model = run_model(setup)
+  expect calls == model.calls
+  expect report.periods.map(row => row.map(each => (each.credit.micros(), each.used.micros())))
+    == model.periods
+  expect report.vcpus.map(vcpu => vcpu.parking.map(parking => parking.at.micros()))
+    == model.vcpus.map(vcpu => vcpu.parked_at)
+
+  for core, busy in report.cores {
+    expect busy.micros() == calls.sum(call => if call.core == core { call.used } else { 0 })
+  }
+}
+
+// This looks only at what the actions saw, so it doesn't share a mistake with the model.
+test "no action sees its vCPU or its core in use twice, or more than its cap" (setup: Setup) {
+  (_, calls) = run_for_real(setup)
+  for i, call in calls {
+    period = call.start / setup.period
+    expect call.start + call.length <= (period + 1) * setup.period
+
+    var used = 0
+    for earlier in calls[..i] {
+      if earlier.vcpu == call.vcpu or earlier.core == call.core {
+        expect earlier.start + earlier.used <= call.start
+      }
+
+      if earlier.vcpu == call.vcpu and earlier.start / setup.period == period {
+        used += earlier.used
+      }
+    }
+
+    if setup.guests[call.vcpu].cap is some(sevenths) {
+      expect (used + call.length) * 7 <= setup.period * sevenths
+    }
+  }
+}
