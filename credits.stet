@@ -1,6 +1,8 @@
 // The arithmetic of a period: how its core time is split by weight, and how much of it a cap
 // allows. Times here are whole microseconds.
 
+must only panic explicitly
+
 // A vCPU's share of the credits is its weight over the sum of the weights.
 pub type Weight = Int where it >= 1
 
@@ -10,7 +12,7 @@ pub type Stake = Int where it >= 0
 // Splits `total` in proportion to `weights`. Each share is rounded down, and what that leaves over
 // goes to the earliest weights that aren't 0, one microsecond each.
 pub fn split(weights: [Stake], total: Int) -> List<Int> {
-  require weights.any(weight => weight > 0), total >= 0
+  proved require weights.any(weight => weight > 0), total >= 0
 
   claim result.size == weights.size and result.sum() == total
   claim every i, share in result {
@@ -42,6 +44,9 @@ pub fn split(weights: [Stake], total: Int) -> List<Int> {
       <= (shares.sum() + weights[..at].count(each => each > 0)) * whole
     invariant every i, share in shares { share * whole <= total * weights[i] < (share + 1) * whole }
 
+    prove weights[..at].sum() <= whole
+    prove total * weights[..at].sum() <= total * whole
+    prove left_over >= 0
     share = Int(i128(total) * weight / whole)
     shares.push(share)
     left_over -= share

@@ -21,7 +21,7 @@ pub type Usage = report.Usage
 pub type Parking = report.Parking
 pub type Cause = report.Cause
 
-pub type Count = Int where it >= 1
+pub type Count = Size where it >= 1
 pub type Length = Duration where it > 0s
 
 // The physical machine. `period` is the accounting period, and `slice` is the longest that a vCPU
@@ -63,7 +63,9 @@ RunError is Shown {
 // that their slices start. It fails with `:canceled` if its task is canceled or passes a deadline.
 pub fn run(host: Host, periods: Count, declare: scope fn() -> List<Vcpu>) -> Report fails RunError
     uses tasks {
-  claim if succeeds { keeps_the_books(result, host) }
+  claim if succeeds {
+    keeps_the_books(result, host) and is_complete(result, periods)
+  }
 
   runs.keeping(() => run_vcpus(host, periods, declare()))
 }
@@ -92,6 +94,17 @@ pub spec fn keeps_the_books(report: Report, host: Host) -> Bool {
   }
 }
 
+// No period is left out, unless every vCPU is reported as parked.
+pub spec fn is_complete(report: Report, periods: Int) -> Bool {
+  report.periods.size == periods or report.vcpus.all(vcpu => vcpu.parking is not none)
+}
+
+// A vCPU is reported as parked exactly if it is.
+spec fn reports_parkings(rows: [VcpuReport], state: Machine) -> Bool {
+  rows.size == state.accounts.size
+    and every i, row in rows { (row.parking is not none) == state.accounts[i].is_parked }
+}
+
 spec fn is_sound_period(usage: [Usage], caps: [Cap?], cores: Int, period: Int) -> Bool {
   usage.size == caps.size
     and usage.sum(each => each.credit.micros()) == cores * period
@@ -105,6 +118,8 @@ fn run_vcpus(host: Host, periods: Count, vcpus: [Vcpu]) -> Report fails RunError
     keeps_the_books(result, host) and result.vcpus.map(row => row.cap) == caps
   }
 
+  claim if succeeds { is_complete(result, periods) }
+
   if vcpus.is_empty() { fail :no_vcpus }
   period = host.period.micros()
   if host.cores > max_time / period / periods { fail :too_long }
@@ -117,7 +132,8 @@ fn run_vcpus(host: Host, periods: Count, vcpus: [Vcpu]) -> Report fails RunError
   var usage = List<List<Usage>>()
   for number in 0..periods {
     invariant state.period == period and state.cores.size == host.cores
-    invariant state.period_end == number * period
+    invariant state.period_end == number * period and usage.size == number
+    invariant reports_parkings(rows, state)
     invariant state.caps() == caps and rows.map(row => row.cap) == caps
     invariant every earlier in usage { is_sound_period(earlier, caps, host.cores, period) }
 
@@ -133,7 +149,9 @@ fn run_vcpus(host: Host, periods: Count, vcpus: [Vcpu]) -> Report fails RunError
 
 fn run_period(edit state: Machine, edit rows: [VcpuReport], vcpus: [Vcpu], number: Size) {
   proved require state.period_end + state.period <= max_time, not state.is_all_parked()
+  proved require reports_parkings(rows, state)
 
+  claim reports_parkings(rows, state)
   claim state.has_settings_of(old state) and state.period_end == old state.period_end + state.period
   claim rows.map(row => row.cap) == (old rows).map(row => row.cap)
 
@@ -141,6 +159,7 @@ fn run_period(edit state: Machine, edit rows: [VcpuReport], vcpus: [Vcpu], numbe
   while state.next_turn() is some(turn) {
     invariant state.has_settings_of(old state)
       and state.period_end == old state.period_end + state.period
+    invariant reports_parkings(rows, state)
     invariant rows.map(row => row.cap) == (old rows).map(row => row.cap)
 
     if run_turn(edit state, vcpus[turn.vcpu], turn, number) is some(cause) {
@@ -169,7 +188,10 @@ fn run_turn(edit state: Machine, vcpu: Vcpu, turn: Turn, period: Size) -> Cause?
   proved require state.allows(turn)
 
   claim state.has_settings_of(old state) and state.period_end == old state.period_end
-  claim state.accounts[turn.vcpu].is_parked == (result is not none)
+  claim every i, account in state.accounts {
+    account.is_parked
+      == if i == turn.vcpu { result is not none } else { old state.accounts[i].is_parked }
+  }
 
   slice = TimeSlice { period, core: turn.core, start: turn.start * 1us, length: turn.length * 1us }
   outcome = vcpu.work(slice) catch fault {
