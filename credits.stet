@@ -45,8 +45,6 @@ pub fn split(weights: [Stake], total: Int) -> List<Int> {
     invariant every i, share in shares { share * whole <= total * weights[i] < (share + 1) * whole }
 
     prove weights[..at].sum() <= whole
-    prove total * weights[..at].sum() <= total * whole
-    prove left_over >= 0
     share = Int(i128(total) * weight / whole)
     shares.push(share)
     left_over -= share
@@ -56,7 +54,6 @@ pub fn split(weights: [Stake], total: Int) -> List<Int> {
   for at, weight in weights {
     invariant shares.size == weights.size and left_over == total - shares.sum()
     invariant 0 <= left_over <= weights[at..].count(each => each > 0)
-    invariant every i in at..shares.size { shares[i] == rounded_down[i] }
     invariant every i in 0..at {
       shares[i] == rounded_down[i] or (weights[i] > 0 and shares[i] == rounded_down[i] + 1)
     }

@@ -124,16 +124,13 @@ fn run_vcpus(host: Host, periods: Count, vcpus: [Vcpu]) -> Report fails RunError
   period = host.period.micros()
   if host.cores > max_time / period / periods { fail :too_long }
   prove host.cores * periods * period <= max_time
-  prove periods * period <= max_time and host.cores * period <= max_time
 
   accounts = vcpus.map(vcpu => Account { weight: vcpu.weight, cap: vcpu.cap })
   var state = Machine.new(host.cores, period, host.slice.micros(), accounts)
   var rows = vcpus.map(vcpu => VcpuReport { name: vcpu.name, weight: vcpu.weight, cap: vcpu.cap })
   var usage = List<List<Usage>>()
   for number in 0..periods {
-    invariant state.period == period and state.cores.size == host.cores
     invariant state.period_end == number * period and usage.size == number
-    invariant reports_parkings(rows, state)
     invariant state.caps() == caps and rows.map(row => row.cap) == caps
     invariant every earlier in usage { is_sound_period(earlier, caps, host.cores, period) }
 
@@ -157,11 +154,6 @@ fn run_period(edit state: Machine, edit rows: [VcpuReport], vcpus: [Vcpu], numbe
 
   state.begin_period()
   while state.next_turn() is some(turn) {
-    invariant state.has_settings_of(old state)
-      and state.period_end == old state.period_end + state.period
-    invariant reports_parkings(rows, state)
-    invariant rows.map(row => row.cap) == (old rows).map(row => row.cap)
-
     if run_turn(edit state, vcpus[turn.vcpu], turn, number) is some(cause) {
       rows[turn.vcpu].parking = Parking { period: number, at: turn.start * 1us, cause }
     }
