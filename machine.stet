@@ -110,6 +110,7 @@ pub fn Machine.begin_period(edit self) {
   proved require @period_end + @period <= max_time, not @is_all_parked()
 
   claim @period_end == old @period_end + @period
+  claim every core in @cores { core.free_at == old @period_end }
   claim @accounts.map(account => Int(account.credit)) == credits.split(
     @accounts.map(account => if account.is_parked {
       credits.Stake(0)
@@ -190,6 +191,22 @@ pub fn Machine.charge(edit self, turn: Turn, used: Micros, wait: Micros) {
 
   claim every i, account in @accounts {
     account.used == old @accounts[i].used + if i == turn.vcpu { used } else { 0 }
+  }
+
+  // The core is free as soon as the vCPU stops, and the vCPU is ready as soon as its wait is over.
+  claim every i, core in @cores {
+    core.free_at == if i == turn.core { turn.start + used } else { old @cores[i].free_at }
+  }
+
+  claim every i, account in @accounts {
+    account.ready_at
+      == if i != turn.vcpu {
+        old @accounts[i].ready_at
+      } else if used + wait == 0 {
+        @period_end
+      } else {
+        turn.start + used + wait
+      }
   }
 
   claim @history == old @history + [Turn { ..turn, length: used }]
