@@ -14,3 +14,13 @@
 4. No vCPU runs on two cores at once, and no core runs two vCPUs at once.
 5. A free core runs the ready vCPU that has the most credit, and never idles while one is ready.
 6. A vCPU whose action fails is reported and never runs again, and the others carry on.
+
+## Other rules
+- If vCPUs tie for the most credit, the earliest declared runs. It gets the free core with the lowest number.
+- Actions are called one at a time, in the order that their slices start, so a run is repeatable if its actions are.
+- A vCPU is ready unless it's running, waiting, idle, parked or at its cap. A wait can last into later periods.
+- A vCPU that's capped or waiting still gets its full share of credits. One that's parked gets none from the next period on.
+- A weight is at least 1. A cap of 0 means that the vCPU never runs, and not that it has no cap.
+- An action that reports a negative time is charged nothing.
+- Periods and cores are numbered from 0. Names are only labels, and may repeat.
+- The tables round percentages down to a tenth.
