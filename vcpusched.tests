@@ -112,6 +112,46 @@ test "a deadline ends the run, and isn't blamed on a vCPU" {
   }) fails :canceled
 }
 
+fn never_runs() -> Vcpu {
+  Vcpu { name: "a", weight: 1, cap: Cap.percent(0), work: busy }
+}
+
+test "a run that's already canceled fails, even if no vCPU would ever run" {
+  expect tasks.limit_waits(0s, () => run(one_core, 1, () => [never_runs()])) fails :canceled
+}
+
+test "a cancel ends a long stretch of periods in which nothing runs" {
+  expect tasks.cancel_when(
+    () => run(one_core, 100_000, () => [never_runs()]),
+    // This lets the run get past its first periods.
+    () => for _ in 0..5 { _ = tasks.sleep(0s) },
+  ) fails :canceled
+}
+
+shared port Calls = CallCount { add, so_far }
+
+type CallCount { count: Int = 0 }
+
+fn CallCount.add(edit self) { @count += 1 }
+fn CallCount.so_far(self) -> Int { @count }
+
+fn counted_read(slice: TimeSlice) -> Outcome fails Fault {
+  Calls.add()
+  reads_slowly(slice)
+}
+
+test "no action is called after a cancel" with Calls = CallCount {} {
+  (deadline, calls) = each((0s, 0), (2500ms, 3))
+  expect tasks.limit_waits(deadline, () => {
+    run(one_core, 2, () => [
+      Vcpu { name: "a", weight: 1, work: counted_read },
+      Vcpu { name: "b", weight: 1, work: counted_read },
+    ])
+  }) fails :canceled
+
+  expect Calls.so_far() == calls
+}
+
 test split {
   [1, 2, 1], 30ms => [7500us, 15ms, 7500us]
   [1, 1, 1], 10ms => [3334us, 3333us, 3333us]
