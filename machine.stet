@@ -35,11 +35,11 @@ pub type Machine {
   pub readonly accounts: List<Account>,
   pub readonly cores: List<Core>,
   // Each turn so far, with the length that it was charged for.
-  history: ProofOnly<List<Turn>> = proof_only([]),
+  pub readonly history: ProofOnly<List<Turn>> = proof_only([]),
 }
   claim @period >= 1 and @slice >= 1
   claim @accounts.size >= 1 and @cores.size >= 1 and @cores.size * @period <= max_time
-  claim every core in @cores { core.free_at <= @period_end }
+  claim every core in @cores { @period_end - @period <= core.free_at <= @period_end }
 
   // No vCPU has used more than its cap's fraction of the period.
   claim every account in @accounts {
@@ -56,6 +56,14 @@ pub type Machine {
     every i, before in old @accounts { @accounts[i].is_parked or not before.is_parked }
   }
 
+  // The history never loses a turn, and it holds all the time that the vCPUs and cores are charged.
+  claim every method { (old @history).is_prefix_of(@history) }
+  claim every i, account in @accounts {
+    account.used == vcpu_time(@history, i, @period_end - @period, @period_end)
+  }
+
+  claim every i, core in @cores { core.busy == core_time(@history, i) }
+
   // No vCPU runs on two cores at once, and no core runs two vCPUs at once.
   claim every i, turn in @history {
     every earlier in 0..i {
@@ -66,11 +74,21 @@ pub type Machine {
   }
 
   claim every turn in @history {
-    turn.vcpu < @accounts.size
+    turn.start < @period_end
+      and turn.vcpu < @accounts.size
       and turn.start + turn.length <= @accounts[turn.vcpu].ready_at
       and turn.core < @cores.size
       and turn.start + turn.length <= @cores[turn.core].free_at
   }
+
+// How long a vCPU ran in the turns that start from `from` and before `to`.
+pub spec fn vcpu_time(turns: [Turn], vcpu: Int, from: Int, to: Int) -> Int {
+  turns.sum(turn => if turn.vcpu == vcpu and from <= turn.start < to { turn.length } else { 0 })
+}
+
+pub spec fn core_time(turns: [Turn], core: Int) -> Int {
+  turns.sum(turn => if turn.core == core { turn.length } else { 0 })
+}
 
 pub spec fn Machine.has_settings_of(self, other: Machine) -> Bool {
   @period == other.period
@@ -109,7 +127,7 @@ pub fn Machine.new(
 pub fn Machine.begin_period(edit self) {
   proved require @period_end + @period <= max_time, not @is_all_parked()
 
-  claim @period_end == old @period_end + @period
+  claim @period_end == old @period_end + @period and @history == old @history
   claim every core in @cores { core.free_at == old @period_end }
   claim @accounts.map(account => Int(account.credit)) == credits.split(
     @accounts.map(account => if account.is_parked {
@@ -229,6 +247,8 @@ pub fn Machine.park(edit self, vcpu: Size) {
   claim every i, account in @accounts {
     account == Account { ..old @accounts[i], is_parked: i == vcpu or old @accounts[i].is_parked }
   }
+
+  claim @cores == old @cores and @history == old @history
 
   @accounts[vcpu].is_parked = true
 }
