@@ -73,6 +73,10 @@ pub type Machine {
     }
   }
 
+  // Turns are charged in the order that they start, and none is left for a time that has passed.
+  claim every i in 1..@history.size { @history[i - 1].start <= @history[i].start }
+  claim every turn in @history { nothing_can_run_before(turn.start, @accounts, @cores) }
+
   claim every turn in @history {
     turn.start < @period_end
       and turn.vcpu < @accounts.size
@@ -92,6 +96,7 @@ pub spec fn core_time(turns: [Turn], core: Int) -> Int {
 
 pub spec fn Machine.has_settings_of(self, other: Machine) -> Bool {
   @period == other.period
+    and @slice == other.slice
     and @cores.size == other.cores.size
     and @accounts.size == other.accounts.size
     and every i, account in other.accounts {
@@ -126,6 +131,7 @@ pub fn Machine.new(
 // Hands out a new period's credits. Nothing that was saved or overspent carries over.
 pub fn Machine.begin_period(edit self) {
   proved require @period_end + @period <= max_time, not @is_all_parked()
+  proved require @is_period_over()
 
   claim @period_end == old @period_end + @period and @history == old @history
   claim every core in @cores { core.free_at == old @period_end }
@@ -160,28 +166,7 @@ pub fn Machine.begin_period(edit self) {
 
 // Returns the turn that starts soonest, or none if nothing more can run in this period.
 pub fn Machine.next_turn(self) -> Turn? {
-  claim if result is some(turn) { @allows(turn) }
-
-  // It goes to the ready vCPU with the most credit left, or the earliest declared of those that
-  // tie.
-  claim if result is some(turn) {
-    every i, other in @accounts {
-      if not other.is_parked and other.used < other.allowance and other.ready_at <= turn.start {
-        spec chosen = @accounts[turn.vcpu]
-        other.credit - other.used <= chosen.credit - chosen.used - if i < turn.vcpu { 1 } else { 0 }
-      }
-    }
-  }
-
-  // Until then, no core is free while a vCPU is ready.
-  claim every account in @accounts {
-    every core in @cores {
-      if not account.is_parked and account.used < account.allowance {
-        max(account.ready_at, core.free_at)
-          >= if result is some(turn) { turn.start } else { @period_end }
-      }
-    }
-  }
+  claim if result is some(turn) { @is_next(turn) } else { @is_period_over() }
 
   start = max(@first_ready_time(), @first_free_time())
   if start >= @period_end { return none }
@@ -189,6 +174,53 @@ pub fn Machine.next_turn(self) -> Turn? {
   vcpu = @richest_ready_vcpu(start) else panic("a vCPU is ready by the first ready time")
   core = @cores.find_where(each => each.free_at <= start) else panic("a core is free by then")
   Turn { vcpu, core, start, length: min(@accounts[vcpu].longest_turn(@slice), @period_end - start) }
+}
+
+// Whether this is the one turn that the rules choose.
+pub spec fn Machine.is_next(self, turn: Turn) -> Bool {
+  @allows(turn)
+    and nothing_can_run_before(turn.start, @accounts, @cores)
+    and @has_most_credit(turn)
+    and @is_full_length(turn)
+    and every core in 0..turn.core { @cores[core].free_at > turn.start }
+}
+
+pub spec fn Machine.is_period_over(self) -> Bool {
+  nothing_can_run_before(@period_end, @accounts, @cores)
+}
+
+// Until `time`, no core is free while a vCPU is ready.
+pub spec fn nothing_can_run_before(time: Int, accounts: [Account], cores: [Core]) -> Bool {
+  every account in accounts {
+    every core in cores {
+      if not account.is_parked and account.used < account.allowance {
+        max(account.ready_at, core.free_at) >= time
+      }
+    }
+  }
+}
+
+// A turn goes to the ready vCPU with the most credit left, or the earliest declared of those that
+// tie.
+spec fn Machine.has_most_credit(self, turn: Turn) -> Bool {
+  chosen = @accounts.get(turn.vcpu) else return false
+  every i, other in @accounts {
+    if not other.is_parked and other.used < other.allowance and other.ready_at <= turn.start {
+      other.credit - other.used <= chosen.credit - chosen.used - if i < turn.vcpu { 1 } else { 0 }
+    }
+  }
+}
+
+// A turn is a whole slice, unless it stops where the credit, the cap or the period runs out. It
+// never runs on past the end of the credit.
+spec fn Machine.is_full_length(self, turn: Turn) -> Bool {
+  account = @accounts.get(turn.vcpu) else return false
+  used_after = account.used + turn.length
+  not (account.used < account.credit < used_after)
+    and (turn.length == @slice
+      or used_after == account.credit
+      or used_after == account.allowance
+      or turn.start + turn.length == @period_end)
 }
 
 // Whether a turn has a ready vCPU and a free core, and ends within both the cap and the period.
@@ -205,7 +237,7 @@ pub spec fn Machine.allows(self, turn: Turn) -> Bool {
 
 // Records that a vCPU ran for `used` of its turn, and then left its core to wait for `wait`.
 pub fn Machine.charge(edit self, turn: Turn, used: Micros, wait: Micros) {
-  proved require @allows(turn), used <= turn.length
+  proved require @is_next(turn), used <= turn.length
 
   claim every i, account in @accounts {
     account.used == old @accounts[i].used + if i == turn.vcpu { used } else { 0 }

@@ -131,6 +131,7 @@ fn run_vcpus(host: Host, periods: Count, vcpus: [Vcpu]) -> Report fails RunError
   var usage = List<List<Usage>>()
   for number in 0..periods {
     invariant state.period_end == number * period and usage.size == number
+    invariant state.is_period_over()
     invariant state.caps() == caps and rows.map(row => row.cap) == caps
     invariant every earlier in usage { is_sound_period(earlier, caps, host.cores, period) }
 
@@ -146,9 +147,10 @@ fn run_vcpus(host: Host, periods: Count, vcpus: [Vcpu]) -> Report fails RunError
 
 fn run_period(edit state: Machine, edit rows: [VcpuReport], vcpus: [Vcpu], number: Size) {
   proved require state.period_end + state.period <= max_time, not state.is_all_parked()
-  proved require reports_parkings(rows, state)
+  proved require reports_parkings(rows, state), state.is_period_over()
 
   claim reports_parkings(rows, state)
+  claim if succeeds { state.is_period_over() }
   claim state.has_settings_of(old state) and state.period_end == old state.period_end + state.period
   claim rows.map(row => row.cap) == (old rows).map(row => row.cap)
 
@@ -168,7 +170,7 @@ fn stop_if_canceled() {
 }
 
 fn period_usage(state: Machine) -> List<Usage> {
-  proved require state.period_end > 0
+  proved require state.period_end > 0, state.is_period_over()
 
   claim is_sound_period(result, state.caps(), state.cores.size, state.period)
 
@@ -177,7 +179,7 @@ fn period_usage(state: Machine) -> List<Usage> {
 
 // Calls a vCPU's action and charges it. If that parks the vCPU, it returns why.
 fn run_turn(edit state: Machine, vcpu: Vcpu, turn: Turn, period: Size) -> Cause? {
-  proved require state.allows(turn)
+  proved require state.is_next(turn)
 
   claim state.has_settings_of(old state) and state.period_end == old state.period_end
   claim every i, account in state.accounts {
