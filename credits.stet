@@ -9,28 +9,42 @@ pub type Weight = Int where it >= 1
 // A weight, or 0 for a vCPU that takes no part in a split.
 pub type Stake = Int where it >= 0
 
+// Whether `shares` add up to `total`, and divide it by `weights`. Only one list of shares does.
+pub spec fn is_split(shares: [Int], weights: [Stake], total: Int) -> Bool {
+  shares.size == weights.size
+    and shares.sum() == total
+    and is_proportional(shares, weights, total)
+    and has_remainders_first(shares, weights, total)
+}
+
+// Each share is within one of its exact proportion, total * weight / weights.sum(), and a weight of
+// 0 gets nothing.
+spec fn is_proportional(shares: [Int], weights: [Stake], total: Int) -> Bool {
+  shares.size == weights.size and every i, share in shares {
+    (share - 1) * weights.sum() <= total * weights[i] < (share + 1) * weights.sum()
+      and (weights[i] > 0 or share == 0)
+  }
+}
+
+// A share only gets a remainder if every earlier one that takes part did.
+spec fn has_remainders_first(shares: [Int], weights: [Stake], total: Int) -> Bool {
+  shares.size == weights.size and every i in 0..shares.size {
+    every earlier in 0..i {
+      if shares[i] * weights.sum() > total * weights[i] and weights[earlier] > 0 {
+        shares[earlier] * weights.sum() > total * weights[earlier]
+      }
+    }
+  }
+}
+
 // Splits `total` in proportion to `weights`. Each share is rounded down, and what that leaves over
 // goes to the earliest weights that aren't 0, one microsecond each.
 pub fn split(weights: [Stake], total: Int) -> List<Int> {
   proved require weights.any(weight => weight > 0), total >= 0
 
-  claim result.size == weights.size and result.sum() == total
+  claim is_split(result, weights, total)
   claim every i, share in result {
     0 <= share <= if weights[i] == 0 { 0 } else { total }
-  }
-
-  // Each share is within one of its exact proportion, total * weight / weights.sum().
-  claim every i, share in result {
-    (share - 1) * weights.sum() <= total * weights[i] < (share + 1) * weights.sum()
-  }
-
-  // A share only gets a remainder if every earlier one that takes part did.
-  claim every i in 0..result.size {
-    every earlier in 0..i {
-      if result[i] * weights.sum() > total * weights[i] and weights[earlier] > 0 {
-        result[earlier] * weights.sum() > total * weights[earlier]
-      }
-    }
   }
 
   var whole: i128 = 0

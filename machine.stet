@@ -51,6 +51,8 @@ pub type Machine {
 
   claim every method { @has_settings_of(old self) }
 
+  claim every method except [begin_period] { @credit_list() == (old self).credit_list() }
+
   // A parked vCPU stays parked.
   claim every method {
     every i, before in old @accounts { @accounts[i].is_parked or not before.is_parked }
@@ -106,6 +108,17 @@ pub spec fn Machine.has_settings_of(self, other: Machine) -> Bool {
 
 pub spec fn Machine.caps(self) -> [Cap?] { @accounts.map(account => account.cap) }
 
+pub spec fn Machine.credit_list(self) -> [Int] { @accounts.map(account => Int(account.credit)) }
+
+// The weights of the vCPUs that aren't parked, and 0 for those that are.
+pub spec fn Machine.stakes(self) -> [credits.Stake] {
+  @accounts.map(account => if account.is_parked {
+    credits.Stake(0)
+  } else {
+    credits.Stake(account.weight)
+  })
+}
+
 pub spec fn fits_cap(time: Int, cap: Cap?, period: Int) -> Bool {
   if cap is some(fraction) {
     time * fraction.denominator <= period * fraction.numerator
@@ -135,14 +148,7 @@ pub fn Machine.begin_period(edit self) {
 
   claim @period_end == old @period_end + @period and @history == old @history
   claim every core in @cores { core.free_at == old @period_end }
-  claim @accounts.map(account => Int(account.credit)) == credits.split(
-    @accounts.map(account => if account.is_parked {
-      credits.Stake(0)
-    } else {
-      credits.Stake(account.weight)
-    }),
-    @cores.size * @period,
-  )
+  claim credits.is_split(@credit_list(), (old self).stakes(), @cores.size * @period)
 
   // Each vCPU may use all that its cap allows, and its wait carries on.
   claim every i, account in @accounts {

@@ -64,7 +64,9 @@ RunError is Shown {
 pub fn run(host: Host, periods: Count, declare: scope fn() -> List<Vcpu>) -> Report fails RunError
     uses tasks {
   claim if succeeds {
-    keeps_the_books(result, host) and is_complete(result, periods)
+    keeps_the_books(result, host)
+      and shares_by_weight(result, host)
+      and is_complete(result, periods)
   }
 
   runs.keeping(() => run_vcpus(host, periods, declare()))
@@ -82,6 +84,12 @@ pub fn split(weights: [Weight], total: Duration) -> List<Duration> {
       < (share.micros() + 1) * weights.sum()
   }
 
+  claim credits.is_split(
+    result.map(share => share.micros()),
+    weights.map(weight => credits.Stake(weight)),
+    total.micros(),
+  )
+
   credits.split(weights.map(weight => credits.Stake(weight)), total.micros())
     .map(share => share * 1us)
 }
@@ -94,15 +102,60 @@ pub spec fn keeps_the_books(report: Report, host: Host) -> Bool {
   }
 }
 
+// Each period's credits are the cores' time, split by weight among the vCPUs that hadn't been
+// parked in an earlier period.
+pub spec fn shares_by_weight(report: Report, host: Host) -> Bool {
+  every number, usage in report.periods {
+    credits.is_split(
+      credits_in(usage),
+      stakes_in(number, report.vcpus),
+      host.cores * host.period.micros(),
+    )
+  }
+}
+
+spec fn credits_in(usage: [Usage]) -> [Int] { usage.map(each => each.credit.micros()) }
+
+spec fn stakes_in(period: Int, rows: [VcpuReport]) -> [credits.Stake] {
+  rows.map(row => if is_parked_before(period, row) {
+    credits.Stake(0)
+  } else {
+    credits.Stake(row.weight)
+  })
+}
+
+spec fn is_parked_before(period: Int, row: VcpuReport) -> Bool {
+  row.parking is some(parking) and parking.period < period
+}
+
 // No period is left out, unless every vCPU is reported as parked.
 pub spec fn is_complete(report: Report, periods: Int) -> Bool {
   report.periods.size == periods or report.vcpus.all(vcpu => vcpu.parking is not none)
 }
 
-// A vCPU is reported as parked exactly if it is.
-spec fn reports_parkings(rows: [VcpuReport], state: Machine) -> Bool {
-  rows.size == state.accounts.size
-    and every i, row in rows { (row.parking is not none) == state.accounts[i].is_parked }
+// The rows have the names, weights and caps that were declared, in the same order.
+spec fn lists_vcpus(rows: [VcpuReport], vcpus: [Vcpu]) -> Bool {
+  rows.size == vcpus.size and every i, row in rows {
+    row.name == vcpus[i].name and row.weight == vcpus[i].weight and row.cap == vcpus[i].cap
+  }
+}
+
+// The scheduler goes by the host and the vCPUs as they were declared.
+spec fn is_set_up_for(state: Machine, host: Host, vcpus: [Vcpu]) -> Bool {
+  state.cores.size == host.cores
+    and state.period == host.period.micros()
+    and state.slice == host.slice.micros()
+    and state.accounts.size == vcpus.size
+    and every i, account in state.accounts {
+      account.weight == vcpus[i].weight and account.cap == vcpus[i].cap
+    }
+}
+
+// A vCPU is reported as parked exactly if it is, and in one of the `periods` that have begun.
+spec fn reports_parkings(rows: [VcpuReport], state: Machine, periods: Int) -> Bool {
+  rows.size == state.accounts.size and every i, row in rows {
+    if state.accounts[i].is_parked { is_parked_before(periods, row) } else { row.parking is none }
+  }
 }
 
 spec fn is_sound_period(usage: [Usage], caps: [Cap?], cores: Int, period: Int) -> Bool {
@@ -115,7 +168,11 @@ fn run_vcpus(host: Host, periods: Count, vcpus: [Vcpu]) -> Report fails RunError
   spec caps = vcpus.map(vcpu => vcpu.cap)
 
   claim if succeeds {
-    keeps_the_books(result, host) and result.vcpus.map(row => row.cap) == caps
+    lists_vcpus(result.vcpus, vcpus) and result.period == host.period
+  }
+
+  claim if succeeds {
+    keeps_the_books(result, host) and shares_by_weight(result, host)
   }
 
   claim if succeeds { is_complete(result, periods) }
@@ -131,8 +188,12 @@ fn run_vcpus(host: Host, periods: Count, vcpus: [Vcpu]) -> Report fails RunError
   var usage = List<List<Usage>>()
   for number in 0..periods {
     invariant state.period_end == number * period and usage.size == number
-    invariant state.is_period_over()
-    invariant state.caps() == caps and rows.map(row => row.cap) == caps
+    invariant state.is_period_over() and reports_parkings(rows, state, number)
+    invariant is_set_up_for(state, host, vcpus) and lists_vcpus(rows, vcpus)
+    invariant every p, earlier in usage {
+      credits.is_split(credits_in(earlier), stakes_in(p, rows), host.cores * period)
+    }
+
     invariant every earlier in usage { is_sound_period(earlier, caps, host.cores, period) }
 
     if state.is_all_parked() { break }
@@ -147,12 +208,14 @@ fn run_vcpus(host: Host, periods: Count, vcpus: [Vcpu]) -> Report fails RunError
 
 fn run_period(edit state: Machine, edit rows: [VcpuReport], vcpus: [Vcpu], number: Size) {
   proved require state.period_end + state.period <= max_time, not state.is_all_parked()
-  proved require reports_parkings(rows, state), state.is_period_over()
+  proved require reports_parkings(rows, state, number), state.is_period_over()
+  proved require lists_vcpus(rows, vcpus)
 
-  claim reports_parkings(rows, state)
+  claim reports_parkings(rows, state, number + 1) and lists_vcpus(rows, vcpus)
+  claim every p in 0..=number { stakes_in(p, rows) == stakes_in(p, old rows) }
+  claim credits.is_split(state.credit_list(), (old state).stakes(), state.cores.size * state.period)
   claim if succeeds { state.is_period_over() }
   claim state.has_settings_of(old state) and state.period_end == old state.period_end + state.period
-  claim rows.map(row => row.cap) == (old rows).map(row => row.cap)
 
   state.begin_period()
   while state.next_turn() is some(turn) {
@@ -173,6 +236,7 @@ fn period_usage(state: Machine) -> List<Usage> {
   proved require state.period_end > 0, state.is_period_over()
 
   claim is_sound_period(result, state.caps(), state.cores.size, state.period)
+  claim credits_in(result) == state.credit_list()
 
   state.accounts.map(account => Usage { credit: account.credit * 1us, used: account.used * 1us })
 }
@@ -182,6 +246,7 @@ fn run_turn(edit state: Machine, vcpu: Vcpu, turn: Turn, period: Size) -> Cause?
   proved require state.is_next(turn)
 
   claim state.has_settings_of(old state) and state.period_end == old state.period_end
+  claim state.credit_list() == (old state).credit_list()
   claim every i, account in state.accounts {
     account.is_parked
       == if i == turn.vcpu { result is not none } else { old state.accounts[i].is_parked }
