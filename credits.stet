@@ -11,6 +11,8 @@ pub type Stake = Int where it >= 0
 
 // Whether `shares` add up to `total`, and divide it by `weights`. Only one list of shares does.
 pub spec fn is_split(shares: [Int], weights: [Stake], total: Int) -> Bool {
+  opaque
+
   shares.size == weights.size
     and shares.sum() == total
     and is_proportional(shares, weights, total)

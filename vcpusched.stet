@@ -63,11 +63,7 @@ RunError is Shown {
 // that their slices start. It fails with `:canceled` if its task is canceled or passes a deadline.
 pub fn run(host: Host, periods: Count, declare: scope fn() -> List<Vcpu>) -> Report fails RunError
     uses tasks {
-  claim if succeeds {
-    keeps_the_books(result, host)
-      and shares_by_weight(result, host)
-      and is_complete(result, periods)
-  }
+  claim if succeeds { is_sound(result, host, periods) }
 
   runs.keeping(() => run_vcpus(host, periods, declare()))
 }
@@ -92,6 +88,15 @@ pub fn split(weights: [Weight], total: Duration) -> List<Duration> {
 
   credits.split(weights.map(weight => credits.Stake(weight)), total.micros())
     .map(share => share * 1us)
+}
+
+// All that `run` claims of its report.
+pub spec fn is_sound(report: Report, host: Host, periods: Int) -> Bool {
+  report.period == host.period
+    and report.cores.size == host.cores
+    and keeps_the_books(report, host)
+    and shares_by_weight(report, host)
+    and is_complete(report, periods)
 }
 
 // In every period the credits add up to the cores' time, and each vCPU stays within its cap.
@@ -133,6 +138,38 @@ pub spec fn is_complete(report: Report, periods: Int) -> Bool {
   report.periods.size == periods or report.vcpus.all(vcpu => vcpu.parking is not none)
 }
 
+// Each time in the report is the sum of the turns that were charged to that vCPU in that period, or
+// to that core.
+spec fn adds_up(report: Report, turns: [Turn]) -> Bool {
+  period = report.period.micros()
+  (every p, usage in report.periods {
+    is_usage_between(usage, p * period, (p + 1) * period, turns)
+  })
+    and (every turn in turns { turn.start < report.periods.size * period })
+    and every core, busy in report.cores { busy.micros() == machine.core_time(turns, core) }
+}
+
+spec fn is_usage_between(usage: [Usage], from: Int, to: Int, turns: [Turn]) -> Bool {
+  every vcpu, each in usage {
+    each.used.micros() == machine.vcpu_time(turns, vcpu, from, to)
+  }
+}
+
+// `later` is `turns`, followed by turns that start no sooner than `time`.
+spec fn continues_from(time: Int, turns: [Turn], later: [Turn]) -> Bool {
+  turns.is_prefix_of(later) and every turn in later[turns.size..] { turn.start >= time }
+}
+
+// Later turns don't change the usage of a period that's over.
+proof fn past_usage_stands(usage: [Usage], from: Int, to: Int, turns: [Turn], later: [Turn]) {
+  require is_usage_between(usage, from, to, turns), continues_from(to, turns, later)
+
+  claim is_usage_between(usage, from, to, later)
+
+  prove later == turns + later[turns.size..]
+  prove every vcpu in 0..usage.size { machine.vcpu_time(later[turns.size..], vcpu, from, to) == 0 }
+}
+
 // The rows have the names, weights and caps that were declared, in the same order.
 spec fn lists_vcpus(rows: [VcpuReport], vcpus: [Vcpu]) -> Bool {
   rows.size == vcpus.size and every i, row in rows {
@@ -165,17 +202,9 @@ spec fn is_sound_period(usage: [Usage], caps: [Cap?], cores: Int, period: Int) -
 }
 
 fn run_vcpus(host: Host, periods: Count, vcpus: [Vcpu]) -> Report fails RunError {
-  spec caps = vcpus.map(vcpu => vcpu.cap)
-
   claim if succeeds {
-    lists_vcpus(result.vcpus, vcpus) and result.period == host.period
+    lists_vcpus(result.vcpus, vcpus) and is_sound(result, host, periods)
   }
-
-  claim if succeeds {
-    keeps_the_books(result, host) and shares_by_weight(result, host)
-  }
-
-  claim if succeeds { is_complete(result, periods) }
 
   if vcpus.is_empty() { fail :no_vcpus }
   period = host.period.micros()
@@ -184,6 +213,23 @@ fn run_vcpus(host: Host, periods: Count, vcpus: [Vcpu]) -> Report fails RunError
 
   accounts = vcpus.map(vcpu => Account { weight: vcpu.weight, cap: vcpu.cap })
   var state = Machine.new(host.cores, period, host.slice.micros(), accounts)
+  run_periods(edit state, host, periods, vcpus)
+}
+
+fn run_periods(edit state: Machine, host: Host, periods: Count, vcpus: [Vcpu]) -> Report
+    fails RunError {
+  proved require is_set_up_for(state, host, vcpus), periods * state.period <= max_time
+  proved require state.period_end == 0, state.is_period_over()
+  proved require state.accounts.all(account => not account.is_parked)
+
+  claim if succeeds {
+    lists_vcpus(result.vcpus, vcpus) and is_sound(result, host, periods)
+  }
+
+  claim if succeeds { adds_up(result, state.history) }
+
+  spec caps = vcpus.map(vcpu => vcpu.cap)
+  spec period = host.period.micros()
   var rows = vcpus.map(vcpu => VcpuReport { name: vcpu.name, weight: vcpu.weight, cap: vcpu.cap })
   var usage = List<List<Usage>>()
   for number in 0..periods {
@@ -195,10 +241,24 @@ fn run_vcpus(host: Host, periods: Count, vcpus: [Vcpu]) -> Report fails RunError
     }
 
     invariant every earlier in usage { is_sound_period(earlier, caps, host.cores, period) }
+    invariant every p, earlier in usage {
+      is_usage_between(earlier, p * period, (p + 1) * period, state.history)
+    }
 
     if state.is_all_parked() { break }
     stop_if_canceled()
+    spec earlier_turns = state.history
+    prove state.stakes() == stakes_in(number, rows)
     run_period(edit state, edit rows, vcpus, number)
+    prove state.caps() == caps
+    prove credits.is_split(state.credit_list(), stakes_in(number, rows), host.cores * period)
+    prove every p, earlier in usage {
+      is_usage_between(earlier, p * period, (p + 1) * period, state.history)
+    } by {
+      prove (p + 1) * period <= number * period
+      past_usage_stands(earlier, p * period, (p + 1) * period, earlier_turns, state.history)
+    }
+
     usage.push(period_usage(state))
   }
 
@@ -215,6 +275,7 @@ fn run_period(edit state: Machine, edit rows: [VcpuReport], vcpus: [Vcpu], numbe
   claim every p in 0..=number { stakes_in(p, rows) == stakes_in(p, old rows) }
   claim credits.is_split(state.credit_list(), (old state).stakes(), state.cores.size * state.period)
   claim if succeeds { state.is_period_over() }
+  claim continues_from(old state.period_end, old state.history, state.history)
   claim state.has_settings_of(old state) and state.period_end == old state.period_end + state.period
 
   state.begin_period()
@@ -237,6 +298,7 @@ fn period_usage(state: Machine) -> List<Usage> {
 
   claim is_sound_period(result, state.caps(), state.cores.size, state.period)
   claim credits_in(result) == state.credit_list()
+  claim is_usage_between(result, state.period_end - state.period, state.period_end, state.history)
 
   state.accounts.map(account => Usage { credit: account.credit * 1us, used: account.used * 1us })
 }
@@ -247,6 +309,7 @@ fn run_turn(edit state: Machine, vcpu: Vcpu, turn: Turn, period: Size) -> Cause?
 
   claim state.has_settings_of(old state) and state.period_end == old state.period_end
   claim state.credit_list() == (old state).credit_list()
+  claim continues_from(turn.start, old state.history, state.history)
   claim every i, account in state.accounts {
     account.is_parked
       == if i == turn.vcpu { result is not none } else { old state.accounts[i].is_parked }
