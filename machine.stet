@@ -245,27 +245,7 @@ pub spec fn Machine.allows(self, turn: Turn) -> Bool {
 pub fn Machine.charge(edit self, turn: Turn, used: Micros, wait: Micros) {
   proved require @is_next(turn), used <= turn.length
 
-  claim every i, account in @accounts {
-    account.used == old @accounts[i].used + if i == turn.vcpu { used } else { 0 }
-  }
-
-  // The core is free as soon as the vCPU stops, and the vCPU is ready as soon as its wait is over.
-  claim every i, core in @cores {
-    core.free_at == if i == turn.core { turn.start + used } else { old @cores[i].free_at }
-  }
-
-  claim every i, account in @accounts {
-    account.ready_at
-      == if i != turn.vcpu {
-        old @accounts[i].ready_at
-      } else if used + wait == 0 {
-        @period_end
-      } else {
-        turn.start + used + wait
-      }
-  }
-
-  claim @history == old @history + [Turn { ..turn, length: used }]
+  claim @has_charged(old self, turn, used, wait)
 
   end = turn.start + used
   edit account = @accounts[turn.vcpu]
@@ -276,6 +256,22 @@ pub fn Machine.charge(edit self, turn: Turn, used: Micros, wait: Micros) {
 
   @cores[turn.core] = Core { free_at: end, busy: @cores[turn.core].busy + used }
   @history = proof_only(@history + [Turn { ..turn, length: used }])
+}
+
+// Whether this is `before`, with just that one turn charged. The core is free as soon as the vCPU
+// stops, and the vCPU is ready as soon as its wait is over.
+pub spec fn Machine.has_charged(self, before: Machine, turn: Turn, used: Int, wait: Int) -> Bool {
+  ready_at = if used + wait == 0 { @period_end } else { turn.start + used + wait }
+  @has_settings_of(before)
+    and 0 <= used <= turn.length
+    and @history == before.history + [Turn { ..turn, length: used }]
+    and (every i, account in @accounts {
+      account.used == before.accounts[i].used + (if i == turn.vcpu { used } else { 0 })
+        and account.ready_at == if i == turn.vcpu { ready_at } else { before.accounts[i].ready_at }
+    })
+    and every i, core in @cores {
+      core.free_at == if i == turn.core { turn.start + used } else { before.cores[i].free_at }
+    }
 }
 
 // Takes a vCPU out of the run. It gets no more turns, and no credits after this period's.

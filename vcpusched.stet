@@ -278,9 +278,29 @@ fn run_period(edit state: Machine, edit rows: [VcpuReport], vcpus: [Vcpu], numbe
   claim continues_from(old state.period_end, old state.history, state.history)
   claim state.has_settings_of(old state) and state.period_end == old state.period_end + state.period
 
+  // Only an action's own answer gets a vCPU charged or parked, and the report says when and why.
+  claim never uses Machine.charge except [run_turn]
+  claim never uses Machine.park except [run_turn]
+  claim before run_turn(_, _, _, period) { period == number }
+  claim every run_turn(_, _, turn, _) returned ending {
+    if ending is some(cause) {
+      rows.get(turn.vcpu)?.parking == Parking { period: number, at: turn.start * 1us, cause }
+    }
+  }
+
   state.begin_period()
   while state.next_turn() is some(turn) {
-    if run_turn(edit state, vcpus[turn.vcpu], turn, number) is some(cause) {
+    invariant reports_parkings(rows, state, number + 1)
+    invariant every run_turn(_, _, earlier, _) returned ending {
+      if ending is some(cause) {
+        earlier.vcpu < rows.size
+          and state.accounts[earlier.vcpu].is_parked
+          and rows[earlier.vcpu].parking
+            == Parking { period: number, at: earlier.start * 1us, cause }
+      }
+    }
+
+    if run_turn(edit state, vcpus, turn, number) is some(cause) {
       rows[turn.vcpu].parking = Parking { period: number, at: turn.start * 1us, cause }
     }
 
@@ -304,7 +324,7 @@ fn period_usage(state: Machine) -> List<Usage> {
 }
 
 // Calls a vCPU's action and charges it. If that parks the vCPU, it returns why.
-fn run_turn(edit state: Machine, vcpu: Vcpu, turn: Turn, period: Size) -> Cause? {
+fn run_turn(edit state: Machine, vcpus: [Vcpu], turn: Turn, period: Size) -> Cause? {
   proved require state.is_next(turn)
 
   claim state.has_settings_of(old state) and state.period_end == old state.period_end
@@ -315,8 +335,35 @@ fn run_turn(edit state: Machine, vcpu: Vcpu, turn: Turn, period: Size) -> Cause?
       == if i == turn.vcpu { result is not none } else { old state.accounts[i].is_parked }
   }
 
+  // The chosen vCPU's action is called once, and is offered the turn as it was chosen.
+  claim call_action.calls.size == 1
+  claim before call_action(_, vcpu, offer) {
+    vcpu == turn.vcpu
+      and offer.period == period
+      and offer.core == turn.core
+      and offer.start.micros() == turn.start
+      and offer.length.micros() == turn.length
+  }
+
+  claim every call_action(_, _, _) failed fault {
+    result == :failed(fault.reason) and state.history == old state.history
+  }
+
+  claim every call_action(_, _, _) returned outcome {
+    spec used = outcome.used.micros()
+    spec wait = outcome.wait.micros()
+    if used < 0 or wait < 0 {
+      result == :negative_time(min(outcome.used, outcome.wait))
+        and state.history == old state.history
+    } else if used > turn.length {
+      result == :overran(outcome.used) and state.has_charged(old state, turn, turn.length, 0)
+    } else {
+      result is none and state.has_charged(old state, turn, used, wait)
+    }
+  }
+
   slice = TimeSlice { period, core: turn.core, start: turn.start * 1us, length: turn.length * 1us }
-  outcome = vcpu.work(slice) catch fault {
+  outcome = call_action(vcpus, turn.vcpu, slice) catch fault {
     state.park(turn.vcpu)
     return :failed(fault.reason)
   }
@@ -336,4 +383,9 @@ fn run_turn(edit state: Machine, vcpu: Vcpu, turn: Turn, period: Size) -> Cause?
 
   state.charge(turn, outcome.used.micros(), outcome.wait.micros())
   none
+}
+
+// A claim can't name the call of a stored action, so every call goes through here.
+fn call_action(vcpus: [Vcpu], vcpu: Size, slice: TimeSlice) -> Outcome fails Fault {
+  vcpus[vcpu].work(slice)
 }
