@@ -96,6 +96,7 @@ pub spec fn is_sound(report: Report, host: Host, periods: Int) -> Bool {
     and report.cores.size == host.cores
     and keeps_the_books(report, host)
     and shares_by_weight(report, host)
+    and uses_only_real_time(report)
     and is_complete(report, periods)
 }
 
@@ -133,9 +134,23 @@ spec fn is_parked_before(period: Int, row: VcpuReport) -> Bool {
   row.parking is some(parking) and parking.period < period
 }
 
-// No period is left out, unless every vCPU is reported as parked.
+// No vCPU uses more of a period than one core has, or any of a period after it's parked.
+pub spec fn uses_only_real_time(report: Report) -> Bool {
+  every number, usage in report.periods {
+    is_possible_usage(usage, stakes_in(number, report.vcpus), report.period.micros())
+  }
+}
+
+spec fn is_possible_usage(usage: [Usage], stakes: [credits.Stake], period: Int) -> Bool {
+  usage.size == stakes.size and every i, each in usage {
+    0 <= each.used.micros() <= if stakes[i] == 0 { 0 } else { period }
+  }
+}
+
+// No period is added, and none is left out unless every vCPU was parked before it.
 pub spec fn is_complete(report: Report, periods: Int) -> Bool {
-  report.periods.size == periods or report.vcpus.all(vcpu => vcpu.parking is not none)
+  count = report.periods.size
+  count == periods or (count < periods and report.vcpus.all(vcpu => is_parked_before(count, vcpu)))
 }
 
 // Each time in the report is the sum of the turns that were charged to that vCPU in that period, or
@@ -206,6 +221,12 @@ fn run_vcpus(host: Host, periods: Count, vcpus: [Vcpu]) -> Report fails RunError
     lists_vcpus(result.vcpus, vcpus) and is_sound(result, host, periods)
   }
 
+  // It refuses no run that it could make.
+  claim (fails :no_vcpus) == vcpus.is_empty()
+  claim (fails :too_long)
+    == (not vcpus.is_empty() and host.cores * periods * host.period.micros() > max_time)
+  claim if fails :canceled { stop_if_canceled failed _ }
+
   if vcpus.is_empty() { fail :no_vcpus }
   period = host.period.micros()
   if host.cores > max_time / period / periods { fail :too_long }
@@ -226,7 +247,11 @@ fn run_periods(edit state: Machine, host: Host, periods: Count, vcpus: [Vcpu]) -
     lists_vcpus(result.vcpus, vcpus) and is_sound(result, host, periods)
   }
 
-  claim if succeeds { adds_up(result, state.history) }
+  claim if succeeds {
+    adds_up(result, state.history)
+  } else {
+    fails :canceled and stop_if_canceled failed _
+  }
 
   spec caps = vcpus.map(vcpu => vcpu.cap)
   spec period = host.period.micros()
@@ -240,6 +265,7 @@ fn run_periods(edit state: Machine, host: Host, periods: Count, vcpus: [Vcpu]) -
       credits.is_split(credits_in(earlier), stakes_in(p, rows), host.cores * period)
     }
 
+    invariant every p, earlier in usage { is_possible_usage(earlier, stakes_in(p, rows), period) }
     invariant every earlier in usage { is_sound_period(earlier, caps, host.cores, period) }
     invariant every p, earlier in usage {
       is_usage_between(earlier, p * period, (p + 1) * period, state.history)
@@ -250,7 +276,7 @@ fn run_periods(edit state: Machine, host: Host, periods: Count, vcpus: [Vcpu]) -
     spec earlier_turns = state.history
     prove state.stakes() == stakes_in(number, rows)
     run_period(edit state, edit rows, vcpus, number)
-    prove state.caps() == caps
+    prove state.caps() == caps and state.period_end == (number + 1) * period
     prove credits.is_split(state.credit_list(), stakes_in(number, rows), host.cores * period)
     prove every p, earlier in usage {
       is_usage_between(earlier, p * period, (p + 1) * period, state.history)
@@ -274,7 +300,16 @@ fn run_period(edit state: Machine, edit rows: [VcpuReport], vcpus: [Vcpu], numbe
   claim reports_parkings(rows, state, number + 1) and lists_vcpus(rows, vcpus)
   claim every p in 0..=number { stakes_in(p, rows) == stakes_in(p, old rows) }
   claim credits.is_split(state.credit_list(), (old state).stakes(), state.cores.size * state.period)
-  claim if succeeds { state.is_period_over() }
+  claim if succeeds {
+    state.is_period_over()
+  } else {
+    fails :canceled and stop_if_canceled failed _
+  }
+
+  claim every i, account in state.accounts {
+    account.used == 0 or not old state.accounts[i].is_parked
+  }
+
   claim continues_from(old state.period_end, old state.history, state.history)
   claim state.has_settings_of(old state) and state.period_end == old state.period_end + state.period
 
@@ -290,7 +325,11 @@ fn run_period(edit state: Machine, edit rows: [VcpuReport], vcpus: [Vcpu], numbe
 
   state.begin_period()
   while state.next_turn() is some(turn) {
-    invariant reports_parkings(rows, state, number + 1)
+    invariant reports_parkings(rows, state, number + 1) and state.has_settings_of(old state)
+    invariant every i, before in old state.accounts {
+      if before.is_parked { state.accounts[i].is_parked and state.accounts[i].used == 0 }
+    }
+
     invariant every run_turn(_, _, earlier, _) returned ending {
       if ending is some(cause) {
         earlier.vcpu < rows.size
@@ -318,6 +357,7 @@ fn period_usage(state: Machine) -> List<Usage> {
 
   claim is_sound_period(result, state.caps(), state.cores.size, state.period)
   claim credits_in(result) == state.credit_list()
+  claim every i, each in result { each.used.micros() == state.accounts[i].used }
   claim is_usage_between(result, state.period_end - state.period, state.period_end, state.history)
 
   state.accounts.map(account => Usage { credit: account.credit * 1us, used: account.used * 1us })
@@ -329,6 +369,10 @@ fn run_turn(edit state: Machine, vcpus: [Vcpu], turn: Turn, period: Size) -> Cau
 
   claim state.has_settings_of(old state) and state.period_end == old state.period_end
   claim state.credit_list() == (old state).credit_list()
+  claim every i, account in state.accounts {
+    i == turn.vcpu or account.used == old state.accounts[i].used
+  }
+
   claim continues_from(turn.start, old state.history, state.history)
   claim every i, account in state.accounts {
     account.is_parked
