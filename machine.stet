@@ -47,6 +47,13 @@ pub type Machine {
       and fits_cap(account.allowance, account.cap, @period)
   }
 
+  // Nor is one held to less than its cap allows, which would let a core idle while it has work.
+  claim every account in @accounts {
+    @period_end == 0
+      or account.allowance == @period
+      or not fits_cap(account.allowance + 1, account.cap, @period)
+  }
+
   // Once a period has begun, its credits add up to the time that the cores have in it.
   claim @period_end == 0 or @accounts.sum(account => account.credit) == @cores.size * @period
 
@@ -138,6 +145,9 @@ pub fn Machine.new(
   proved require cores >= 1, period >= 1, slice >= 1, cores * period <= max_time
   proved require accounts.size >= 1,
     accounts.all(account => account.used == 0 and account.allowance == 0)
+
+  claim result.period == period and result.slice == slice and result.period_end == 0
+  claim result.cores.size == cores and result.accounts == old accounts
 
   Machine { period, slice, accounts, cores: List.filled(cores, Core {}) }
 }

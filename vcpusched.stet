@@ -221,6 +221,8 @@ fn run_vcpus(host: Host, periods: Count, vcpus: [Vcpu]) -> Report fails RunError
     lists_vcpus(result.vcpus, vcpus) and is_sound(result, host, periods)
   }
 
+  claim if succeeds { last run_periods returned report and report == result }
+
   // It refuses no run that it could make.
   claim (fails :no_vcpus) == vcpus.is_empty()
   claim (fails :too_long)
@@ -241,7 +243,7 @@ fn run_periods(edit state: Machine, host: Host, periods: Count, vcpus: [Vcpu]) -
     fails RunError {
   proved require is_set_up_for(state, host, vcpus), periods * state.period <= max_time
   proved require state.period_end == 0, state.is_period_over()
-  proved require state.accounts.all(account => not account.is_parked)
+  proved require state.accounts.all(account => not account.is_parked and account.ready_at == 0)
 
   claim if succeeds {
     lists_vcpus(result.vcpus, vcpus) and is_sound(result, host, periods)
@@ -295,7 +297,7 @@ fn run_periods(edit state: Machine, host: Host, periods: Count, vcpus: [Vcpu]) -
 fn run_period(edit state: Machine, edit rows: [VcpuReport], vcpus: [Vcpu], number: Size) {
   proved require state.period_end + state.period <= max_time, not state.is_all_parked()
   proved require reports_parkings(rows, state, number), state.is_period_over()
-  proved require lists_vcpus(rows, vcpus)
+  proved require lists_vcpus(rows, vcpus), state.period_end == number * state.period
 
   claim reports_parkings(rows, state, number + 1) and lists_vcpus(rows, vcpus)
   claim every p in 0..=number { stakes_in(p, rows) == stakes_in(p, old rows) }
