@@ -203,6 +203,8 @@ pub spec fn Machine.is_next(self, turn: Turn) -> Bool {
 }
 
 pub spec fn Machine.is_period_over(self) -> Bool {
+  opaque
+
   nothing_can_run_before(@period_end, @accounts, @cores)
 }
 

@@ -142,6 +142,8 @@ pub spec fn uses_only_real_time(report: Report) -> Bool {
 }
 
 spec fn is_possible_usage(usage: [Usage], stakes: [credits.Stake], period: Int) -> Bool {
+  opaque
+
   usage.size == stakes.size and every i, each in usage {
     0 <= each.used.micros() <= if stakes[i] == 0 { 0 } else { period }
   }
@@ -165,6 +167,8 @@ spec fn adds_up(report: Report, turns: [Turn]) -> Bool {
 }
 
 spec fn is_usage_between(usage: [Usage], from: Int, to: Int, turns: [Turn]) -> Bool {
+  opaque
+
   every vcpu, each in usage {
     each.used.micros() == machine.vcpu_time(turns, vcpu, from, to)
   }
@@ -211,6 +215,8 @@ spec fn reports_parkings(rows: [VcpuReport], state: Machine, periods: Int) -> Bo
 }
 
 spec fn is_sound_period(usage: [Usage], caps: [Cap?], cores: Int, period: Int) -> Bool {
+  opaque
+
   usage.size == caps.size
     and usage.sum(each => each.credit.micros()) == cores * period
     and every i, cap in caps { machine.fits_cap(usage[i].used.micros(), cap, period) }
@@ -249,11 +255,9 @@ fn run_periods(edit state: Machine, host: Host, periods: Count, vcpus: [Vcpu]) -
     lists_vcpus(result.vcpus, vcpus) and is_sound(result, host, periods)
   }
 
-  claim if succeeds {
-    adds_up(result, state.history)
-  } else {
-    fails :canceled and stop_if_canceled failed _
-  }
+  claim if succeeds { adds_up(result, state.history) }
+  claim succeeds or fails :canceled
+  claim succeeds or stop_if_canceled failed _
 
   spec caps = vcpus.map(vcpu => vcpu.cap)
   spec period = host.period.micros()
@@ -278,6 +282,9 @@ fn run_periods(edit state: Machine, host: Host, periods: Count, vcpus: [Vcpu]) -
     spec earlier_turns = state.history
     prove state.stakes() == stakes_in(number, rows)
     run_period(edit state, edit rows, vcpus, number)
+
+    // Without this step, the search for what period_usage requires is long and unsteady.
+    prove state.period_end > 0 and state.is_period_over()
     prove state.caps() == caps and state.period_end == (number + 1) * period
     prove credits.is_split(state.credit_list(), stakes_in(number, rows), host.cores * period)
     prove every p, earlier in usage {
@@ -302,11 +309,9 @@ fn run_period(edit state: Machine, edit rows: [VcpuReport], vcpus: [Vcpu], numbe
   claim reports_parkings(rows, state, number + 1) and lists_vcpus(rows, vcpus)
   claim every p in 0..=number { stakes_in(p, rows) == stakes_in(p, old rows) }
   claim credits.is_split(state.credit_list(), (old state).stakes(), state.cores.size * state.period)
-  claim if succeeds {
-    state.is_period_over()
-  } else {
-    fails :canceled and stop_if_canceled failed _
-  }
+  claim if succeeds { state.is_period_over() }
+  claim succeeds or fails :canceled
+  claim succeeds or stop_if_canceled failed _
 
   claim every i, account in state.accounts {
     account.used == 0 or not old state.accounts[i].is_parked
@@ -351,6 +356,8 @@ fn run_period(edit state: Machine, edit rows: [VcpuReport], vcpus: [Vcpu], numbe
 
 // A cancel makes the actions' waits fail, so carrying on would report healthy vCPUs as parked.
 fn stop_if_canceled() {
+  claim succeeds or fails :canceled
+
   if not tasks.yield_now() { fail RunError.canceled }
 }
 
