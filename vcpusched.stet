@@ -184,9 +184,6 @@ proof fn past_usage_stands(usage: [Usage], from: Int, to: Int, turns: [Turn], la
   require is_usage_between(usage, from, to, turns), continues_from(to, turns, later)
 
   claim is_usage_between(usage, from, to, later)
-
-  prove later == turns + later[turns.size..]
-  prove every vcpu in 0..usage.size { machine.vcpu_time(later[turns.size..], vcpu, from, to) == 0 }
 }
 
 // The rows have the names, weights and caps that were declared, in the same order.
@@ -238,7 +235,6 @@ fn run_vcpus(host: Host, periods: Count, vcpus: [Vcpu]) -> Report fails RunError
   if vcpus.is_empty() { fail :no_vcpus }
   period = host.period.micros()
   if host.cores > max_time / period / periods { fail :too_long }
-  prove host.cores * periods * period <= max_time
 
   accounts = vcpus.map(vcpu => Account { weight: vcpu.weight, cap: vcpu.cap })
   var state = Machine.new(host.cores, period, host.slice.micros(), accounts)
@@ -267,6 +263,8 @@ fn run_periods(edit state: Machine, host: Host, periods: Count, vcpus: [Vcpu]) -
     invariant state.period_end == number * period and usage.size == number
     invariant state.is_period_over() and reports_parkings(rows, state, number)
     invariant is_set_up_for(state, host, vcpus) and lists_vcpus(rows, vcpus)
+
+    // What was reported of earlier periods stays true as vCPUs are parked and turns are charged.
     invariant every p, earlier in usage {
       credits.is_split(credits_in(earlier), stakes_in(p, rows), host.cores * period)
     }
@@ -286,11 +284,9 @@ fn run_periods(edit state: Machine, host: Host, periods: Count, vcpus: [Vcpu]) -
     // Without this step, the search for what period_usage requires is long and unsteady.
     prove state.period_end > 0 and state.is_period_over()
     prove state.caps() == caps and state.period_end == (number + 1) * period
-    prove credits.is_split(state.credit_list(), stakes_in(number, rows), host.cores * period)
     prove every p, earlier in usage {
       is_usage_between(earlier, p * period, (p + 1) * period, state.history)
     } by {
-      prove (p + 1) * period <= number * period
       past_usage_stands(earlier, p * period, (p + 1) * period, earlier_turns, state.history)
     }
 
