@@ -18,6 +18,7 @@
 ## Other rules
 - If vCPUs tie for the most credit, the earliest declared runs. It gets the free core with the lowest number.
 - Actions are called one at a time, in the order that their slices start, so a run is repeatable if its actions are.
+- Once a run is canceled, it calls no more actions and gives no report.
 - A vCPU is ready unless it's running, waiting, idle, parked or at its cap. A wait can last into later periods.
 - A vCPU that's capped or waiting still gets its full share of credits. One that's parked gets none from the next period on.
 - A weight is at least 1. A cap of 0 means that the vCPU never runs, and not that it has no cap.

@@ -53,14 +53,39 @@ A `Report` has the figures as data, such as `periods[p][v].used`, `total(v)` and
 Choosing each slice looks at every vCPU and core. One simulated minute of 256 vCPUs on 64 cores takes about 4 s, and one simulated second of 2,048 on 256 takes about 2 s.
 
 ## What's proved
-- In every period of a report, a capped vCPU's used time is at most its cap's fraction of the period, rounded down. No slice is chosen that would take it past that.
-- In every period of a report, the credits add up to exactly the cores' time. No period is left out unless every vCPU is reported as parked.
-- A split gives each weight a share within one microsecond of its exact proportion, and remainders go to the earliest. A period's credits are the split among the vCPUs that aren't parked.
-- In the time that's charged, no vCPU is on two cores at once, and no core has two vCPUs.
-- Each slice goes to the ready vCPU with the most credit left, and no core idles while one is ready.
-- A parked vCPU is reported, and is never chosen again.
+These hold for any host and any vCPUs, whatever times their actions report and whenever they fail. They're about runs that return. It isn't proved that a run ends.
+
+Of the report:
+- It lists the vCPUs with the names, weights and caps that were declared.
+- In every period, a capped vCPU's used time is at most its cap's fraction of the period, rounded down. No vCPU uses more than the period, or any of a period after the one in which it's parked.
+- In every period, the credits add up to exactly the cores' time. They're split by the declared weights among the vCPUs that weren't parked in an earlier period. Each share is within one microsecond of its exact proportion, and remainders go to the earliest. The same goes for `split`.
+- A vCPU's used time in a period is the sum of the slices that it was charged for in it, and a core's busy time is the sum of those charged on it.
+- It has as many periods as were asked for, or fewer only if every vCPU is parked.
+
+Of the schedule:
+- In the time that's charged, over the whole run, no vCPU is on two cores at once and no core has two vCPUs.
+- Each slice goes to the ready vCPU with the most credit left, on the free core with the lowest number. No core idles while a vCPU is ready, up to the end of each period.
+- A slice is as long as the host's, unless it stops where the vCPU's credit, its cap or the period runs out.
+- For each slice, the chosen vCPU's action is called once, with that slice. Its time and its wait are charged as it reported them.
+- A vCPU is parked exactly when its action fails, or reports a negative time or more than its slice. The report says when and why, and the vCPU is never chosen again.
+- A run is refused for having no vCPUs or too much core time exactly when it does. Otherwise it only fails if one of its checks for a cancel does.
+
+### Where the proofs stop
+- They start from the list of vCPUs, and end at `call_action`, the one line that calls a stored action. It's only tested that `run` passes on the list that `declare` returned, that the same list reaches that line, and that the line calls the action that it's asked for.
+- The claims about calls, such as that an action is called once for each slice, suppose that no action starts a run of its own. One may, and `is_sound` below still holds.
+- `run` takes your code, so `stet prove` says that its claim is proved "only for the closures and arguments that this program passes". Here those are the demo's and the scripts'. The scheduler behind it is proved for any answer that an action gives, but Stet doesn't carry that over to your program by itself. To have it proved of the code that you ship, put this on your function that calls `run`, as test/importer.sh does. It needs no proof steps.
+
+  ```stet
+  claim if succeeds { vcpusched.is_sound(result, host, periods) }
+  ```
+  That covers the caps, the credits and the number of periods, going by the weights and caps that the report lists. The other claims are on the package's private functions, and `stet prove deps` proves them again for the package's own code.
 
 ## What's only tested
-Runs are compared with a model that steps one microsecond at a time. That covers the link between the scheduler and your actions: that the right one is called with the slice that was chosen, that its time and wait are charged as it reported them, and that a failure parks it. It also covers the report's figures for each vCPU and core. Disks that fail, runs that overlap, cancels, totals and the tables have tests of their own.
+- When a run checks for a cancel: before each period, even one in which nothing runs, and after each action.
+- `total`, `length` and the tables.
+- Disks that fail, and runs that overlap.
 
-The ranges of weights, caps, counts and times are checked at run time, where you build them, and one that's out of range panics. For a number from outside, use `Weight.of(n)` or the like, which returns none.
+Whole runs are tested too, which covers the places where the proofs stop. Small ones are compared with a model that steps one microsecond at a time. Ones of a realistic size, with up to 300 vCPUs, weights up to a million and waits up to an hour, are audited slice by slice against the rules. A script runs 2,048 vCPUs on 256 cores.
+
+## What's checked at run time
+The ranges of weights, caps, counts and times are checked at run time, where you build them, and one that's out of range panics. For a number from outside, use `Weight.of(n)` or the like, which returns none. `split` panics if it has no weights or a negative total, and `total` and `period_table` do if there's no such vCPU.
