@@ -65,6 +65,11 @@ pub fn run(host: Host, periods: Count, declare: scope fn() -> List<Vcpu>) -> Rep
     uses tasks {
   claim if succeeds { is_sound(result, host, periods) }
 
+  // An action is only called for a turn, and only its answer gets a vCPU charged or parked.
+  claim never uses call_action except [run_turn]
+  claim never uses Machine.charge except [run_turn]
+  claim never uses Machine.park except [run_turn]
+
   runs.keeping(() => run_vcpus(host, periods, declare()))
 }
 
@@ -316,9 +321,7 @@ fn run_period(edit state: Machine, edit rows: [VcpuReport], vcpus: [Vcpu], numbe
   claim continues_from(old state.period_end, old state.history, state.history)
   claim state.has_settings_of(old state) and state.period_end == old state.period_end + state.period
 
-  // Only an action's own answer gets a vCPU charged or parked, and the report says when and why.
-  claim never uses Machine.charge except [run_turn]
-  claim never uses Machine.park except [run_turn]
+  // The report says when and why a vCPU was parked.
   claim before run_turn(_, _, _, period) { period == number }
   claim every run_turn(_, _, turn, _) returned ending {
     if ending is some(cause) {
