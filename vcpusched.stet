@@ -65,6 +65,10 @@ pub fn run(host: Host, periods: Count, declare: scope fn() -> List<Vcpu>) -> Rep
     uses tasks {
   claim if succeeds { is_sound(result, host, periods) }
 
+  // It adds nothing of its own, so what's claimed of `run_vcpus` is true of this host's run.
+  claim if succeeds { run_vcpus(host, periods) returned result }
+  claim if fails problem { run_vcpus(host, periods) failed problem }
+
   // An action is only called for a turn, and only its answer gets a vCPU charged or parked.
   claim never uses call_action except [run_turn]
   claim never uses Machine.charge except [run_turn]
@@ -229,7 +233,8 @@ fn run_vcpus(host: Host, periods: Count, vcpus: [Vcpu]) -> Report fails RunError
     lists_vcpus(result.vcpus, vcpus) and is_sound(result, host, periods)
   }
 
-  claim if succeeds { last run_periods returned report and report == result }
+  claim run_periods.calls.size <= 1
+  claim if succeeds { run_periods(_, host, periods) returned result }
 
   // It refuses no run that it could make.
   claim (fails :no_vcpus) == vcpus.is_empty()
