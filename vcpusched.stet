@@ -220,6 +220,21 @@ spec fn reports_parkings(rows: [VcpuReport], state: Machine, periods: Int) -> Bo
   }
 }
 
+// Each turn that parked its vCPU is in that vCPU's row, with when and why.
+spec fn reports_causes(rows: [VcpuReport]) -> Bool {
+  every run_turn(_, _, turn, period) returned ending {
+    if ending is some(cause) {
+      turn.vcpu < rows.size
+        and rows[turn.vcpu].parking == Parking { period, at: turn.start * 1us, cause }
+    }
+  }
+}
+
+spec fn keeps_parkings(before: [VcpuReport], rows: [VcpuReport]) -> Bool {
+  rows.size == before.size
+    and every i, row in before { row.parking is none or rows[i].parking == row.parking }
+}
+
 spec fn is_sound_period(usage: [Usage], caps: [Cap?], cores: Int, period: Int) -> Bool {
   opaque
 
@@ -262,6 +277,11 @@ fn run_periods(edit state: Machine, host: Host, periods: Count, vcpus: [Vcpu]) -
   }
 
   claim if succeeds { adds_up(result, state.history) }
+
+  // The report shows every parking as it happened, and no others.
+  claim if succeeds { reports_parkings(result.vcpus, state, result.periods.size) }
+  claim if succeeds { reports_causes(result.vcpus) }
+
   claim succeeds or fails :canceled
   claim succeeds or stop_if_canceled failed _
 
@@ -273,6 +293,7 @@ fn run_periods(edit state: Machine, host: Host, periods: Count, vcpus: [Vcpu]) -
     invariant state.period_end == number * period and usage.size == number
     invariant state.is_period_over() and reports_parkings(rows, state, number)
     invariant is_set_up_for(state, host, vcpus) and lists_vcpus(rows, vcpus)
+    invariant reports_causes(rows)
 
     // What was reported of earlier periods stays true as vCPUs are parked and turns are charged.
     invariant every p, earlier in usage {
@@ -326,13 +347,9 @@ fn run_period(edit state: Machine, edit rows: [VcpuReport], vcpus: [Vcpu], numbe
   claim continues_from(old state.period_end, old state.history, state.history)
   claim state.has_settings_of(old state) and state.period_end == old state.period_end + state.period
 
-  // The report says when and why a vCPU was parked.
+  // The report says when and why a vCPU was parked, and never changes that afterward.
   claim before run_turn(_, _, _, period) { period == number }
-  claim every run_turn(_, _, turn, _) returned ending {
-    if ending is some(cause) {
-      rows.get(turn.vcpu)?.parking == Parking { period: number, at: turn.start * 1us, cause }
-    }
-  }
+  claim reports_causes(rows) and keeps_parkings(old rows, rows)
 
   state.begin_period()
   while state.next_turn() is some(turn) {
@@ -341,14 +358,7 @@ fn run_period(edit state: Machine, edit rows: [VcpuReport], vcpus: [Vcpu], numbe
       if before.is_parked { state.accounts[i].is_parked and state.accounts[i].used == 0 }
     }
 
-    invariant every run_turn(_, _, earlier, _) returned ending {
-      if ending is some(cause) {
-        earlier.vcpu < rows.size
-          and state.accounts[earlier.vcpu].is_parked
-          and rows[earlier.vcpu].parking
-            == Parking { period: number, at: earlier.start * 1us, cause }
-      }
-    }
+    invariant reports_causes(rows) and keeps_parkings(old rows, rows)
 
     if run_turn(edit state, vcpus, turn, number) is some(cause) {
       rows[turn.vcpu].parking = Parking { period: number, at: turn.start * 1us, cause }
