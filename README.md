@@ -53,7 +53,7 @@ A `Report` has the figures as data, such as `periods[p][v].used`, `total(v)` and
 Choosing each slice looks at every vCPU and core. One simulated minute of 256 vCPUs on 64 cores takes about 4 s, and one simulated second of 2,048 on 256 takes about 2 s.
 
 ## What's proved
-These hold for any host and any vCPUs, whatever times their actions report and whenever they fail. They're about runs that return. It isn't proved that a run ends.
+These hold for any host and any vCPUs, whatever times their actions report and whenever they fail. They're about runs that return, except for the limit on slices.
 
 Of the report:
 - It lists the vCPUs with the names, weights and caps that were declared.
@@ -66,6 +66,7 @@ Of the schedule:
 - In the time that's charged, over the whole run, no vCPU is on two cores at once and no core has two vCPUs.
 - Each slice goes to the ready vCPU with the most credit left, on the free core with the lowest number. No core idles while a vCPU is ready, up to the end of each period.
 - A slice is as long as the host's, unless it stops where the vCPU's credit, its cap or the period runs out.
+- A period has at most one slice for each vCPU and microsecond, so no answers can keep it calling actions for ever. A run still waits as long as an action does, and it isn't proved that a run ends.
 - For each slice, the chosen vCPU's action is called once, with that slice. Its time and its wait are charged as it reported them.
 - A vCPU is parked exactly when its action fails, or reports a negative time or more than its slice. The report says when and why, and the vCPU is never chosen again.
 - A run is refused for having no vCPUs or too much core time exactly when it does. Otherwise it only fails if one of its checks for a cancel does.

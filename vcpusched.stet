@@ -351,8 +351,12 @@ fn run_period(edit state: Machine, edit rows: [VcpuReport], vcpus: [Vcpu], numbe
   claim before run_turn(_, _, _, period) { period == number }
   claim reports_causes(rows) and keeps_parkings(old rows, rows)
 
+  // No answers from the actions can keep a period going for ever.
+  claim run_turn.calls.size <= vcpus.size * old state.period
+
   state.begin_period()
   while state.next_turn() is some(turn) {
+    invariant run_turn.calls.size + state.time_to_go() <= vcpus.size * state.period
     invariant reports_parkings(rows, state, number + 1) and state.has_settings_of(old state)
     invariant every i, before in old state.accounts {
       if before.is_parked { state.accounts[i].is_parked and state.accounts[i].used == 0 }
@@ -396,6 +400,7 @@ fn run_turn(edit state: Machine, vcpus: [Vcpu], turn: Turn, period: Size) -> Cau
     i == turn.vcpu or account.used == old state.accounts[i].used
   }
 
+  claim state.time_to_go() < (old state).time_to_go()
   claim continues_from(turn.start, old state.history, state.history)
   claim every i, account in state.accounts {
     account.is_parked

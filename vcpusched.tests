@@ -152,6 +152,21 @@ test "no action is called after a cancel" with Calls = CallCount {} {
   expect Calls.so_far() == calls
 }
 
+fn polls(wait: Duration) -> Outcome {
+  Calls.add()
+  Outcome { used: 0s, wait }
+}
+
+test "a period ends even if no action uses any time" with Calls = CallCount {} {
+  (wait, calls) = each((0s, 2), (1us, 200))
+  report = run(Host { cores: 1, period: 100us }, 1, () => [
+    Vcpu { name: "a", weight: 1, work: _ => polls(wait) },
+    Vcpu { name: "b", weight: 1, work: _ => polls(wait) },
+  ])
+
+  expect Calls.so_far() == calls and report.cores == [0s]
+}
+
 test split {
   [1, 2, 1], 30ms => [7500us, 15ms, 7500us]
   [1, 1, 1], 10ms => [3334us, 3333us, 3333us]
