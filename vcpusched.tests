@@ -77,6 +77,16 @@ test "a vCPU can wait for ever" {
   expect used_by(report, 0) == [1ms, 0ms]
 }
 
+test "each vCPU of a large host runs its own action" {
+  report = run(one_core, 1, () => List.filled_by(1_100, i => Vcpu {
+    name: "{i}",
+    weight: 1,
+    work: _ => fail Fault { reason: "{i}" },
+  }))
+
+  for vcpu in report.vcpus { expect vcpu.parking?.cause == :failed(vcpu.name) }
+}
+
 test "the time that an action really waits isn't simulated time" {
   report = run(one_core, 1, () => [
     Vcpu {
