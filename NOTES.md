@@ -4,6 +4,7 @@
 - **Who gets a remainder?** SPEC.md says "the earliest declared CPUs", so each share is rounded down and the first few vCPUs get one more microsecond, even one whose share was already whole. That vCPU is then exactly one microsecond over its proportion, which we take to be "within one".
 - **Does credit carry over?** SPEC.md doesn't say. It doesn't: each period starts afresh, with neither savings nor debts.
 - **What does a failed slice cost?** A failed action reports no time, so it's charged none, and its core is free at once.
+- **Is a panic a failure?** SPEC.md parks a vCPU "whose action fails", which we take to mean with a `Fault`. A panic ends the whole run. The package could run every slice in `tasks.isolated` instead, but that adds about 0.4 us to each, and would also park whichever vCPU was running when the program ran out of memory.
 - **What if an action reports more time than its slice had?** Charging that could break a cap. So it's charged the whole slice, and its vCPU is parked and reported with the time that it gave.
 - **Who gets the credits once every vCPU is parked?** Nobody could, so the run ends with that period, and the report has fewer periods than were asked for.
 

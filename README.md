@@ -45,7 +45,8 @@ demo/main.stet has guests that queue for one simulated disk. Run it with `stet r
 - A cap is a fraction of one period, such as `Cap.percent(25)` or `Cap { numerator: 1, denominator: 3 }`.
 - An action returns the time that it `used`, and how long it then has to `wait` off its core. If both are 0, it's idle for the rest of the period.
 - An action may use your ports and wait on them. Only what it reports counts as simulated time. Keep any state that it needs behind a port, as the demo does.
-- A vCPU is parked if its action fails with a `Fault`, or reports a negative time or more than its slice. A panic in an action isn't caught.
+- A vCPU is parked if its action fails with a `Fault`, or reports a negative time or more than its slice.
+- A panic in an action isn't caught, so it ends the run with no report. To have it park just that vCPU, have the action call `tasks.isolated(() => work(slice)) catch stop { fail Fault { reason: "{stop}" } }`.
 - A run fails if it has no vCPUs, has over 36,000 years of core time, or is canceled.
 
 A `Report` has the figures as data, such as `periods[p][v].used`, `total(v)` and `vcpus[v].parking`, and as text in `vcpu_table()`, `period_table(v)` and `core_table()`.
@@ -84,7 +85,7 @@ Of the schedule:
 ## What's only tested
 - When a run checks for a cancel: before each period, even one in which nothing runs, and after each action.
 - `total`, `length` and the tables.
-- Disks that fail, and runs that overlap.
+- Disks that fail, runs that overlap, and an action that contains its own panic.
 
 Whole runs are tested too, which covers the places where the proofs stop. Small ones are compared with a model that steps one microsecond at a time. Ones of a realistic size, with up to 300 vCPUs, weights up to a million and waits up to an hour, are audited slice by slice against the rules. A script runs 2,048 vCPUs on 256 cores.
 

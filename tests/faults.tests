@@ -1,5 +1,6 @@
 // Actions that wait on a disk which may be slow or lose its replies, in runs that overlap.
 
+import sim
 import tasks
 import vcpusched { Cap, Fault, Host, Outcome, Report, TimeSlice, Vcpu }
 
@@ -64,4 +65,25 @@ test "whatever a disk does, a vCPU is parked exactly when its action fails" {
       }
     }
   }
+}
+
+fn has_a_bug(slice: TimeSlice) -> Outcome {
+  if slice.period == 1 { panic("a bug in a guest") }
+  Outcome { used: slice.length }
+}
+
+// README.md gives this way to have a panic park one vCPU.
+fn contained(slice: TimeSlice) -> Outcome fails Fault {
+  tasks.isolated(() => has_a_bug(slice)) catch stop { fail Fault { reason: "{stop}" } }
+}
+
+test "an action that contains its panic is parked, and the others carry on" {
+  sim.allow_panics(1)
+  report = vcpusched.run(Host { cores: 1, period: 4ms }, 3, () => [
+    Vcpu { name: "buggy", weight: 1, work: contained },
+    Vcpu { name: "steady", weight: 1, work: slice => Outcome { used: slice.length } },
+  ])
+
+  expect report.vcpus[0].parking?.at == 4ms
+  expect report.periods.map(usage => usage[1].used) == [2ms, 4ms, 4ms]
 }
