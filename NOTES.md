@@ -2,7 +2,8 @@
 
 ## Open questions
 - **Who gets a remainder?** SPEC.md says "the earliest declared CPUs", so each share is rounded down and the first few vCPUs get one more microsecond, even one whose share was already whole. That vCPU is then exactly one microsecond over its proportion, which we take to be "within one".
-- **Does credit carry over?** SPEC.md doesn't say. It doesn't: each period starts afresh, with neither savings nor debts.
+- **Does credit carry over?** SPEC.md doesn't say. It doesn't: each period starts afresh, with neither savings nor debts. So a busy vCPU that gets less than its credit does so in every period, and can get as little as 6% of it on 16 cores (README.md, "Where use differs from weight"). Carrying the balance over would even that out, but would need a limit on what an idle vCPU can save.
+- **Who gets time that's left over?** The ready vCPU that's least overdrawn, since it has the most credit. So spare time is shared equally, and a weight of 100 may get only 1.5 times what a weight of 1 does. It could be shared by weight instead.
 - **What does a failed slice cost?** A failed action reports no time, so it's charged none, and its core is free at once.
 - **Is a panic a failure?** SPEC.md parks a vCPU "whose action fails", which we take to mean with a `Fault`. A panic ends the whole run. The package could run every slice in `tasks.isolated` instead, but that adds about 0.4 us to each, and would also park whichever vCPU was running when the program ran out of memory.
 - **What if an action reports more time than its slice had?** Charging that could break a cap. So it's charged the whole slice, and its vCPU is parked and reported with the time that it gave.

@@ -53,6 +53,12 @@ A `Report` has the figures as data, such as `periods[p][v].used`, `total(v)` and
 
 Choosing each slice looks at every vCPU and core. One simulated minute of 256 vCPUs on 64 cores takes about 4 s, and one simulated second of 2,048 on 256 takes about 2 s.
 
+### Where use differs from weight
+Weights decide the credits exactly, but a busy vCPU isn't sure to get the time that it has credit for. Nothing carries over, so any shortfall comes again in every period.
+- Long slices favor the earliest declared. With `slice: 30ms`, three equal vCPUs on two cores use 30, 20 and 10 ms of each period. With 1 ms slices, each uses 20.
+- A vCPU with little credit waits until the others have less, and then the period may be nearly over. On 16 cores, beside 16 vCPUs of weight 256, one of weight 8 has 935 us of credit and uses 59. With `slice: 100us` it uses 900.
+- Credit that one vCPU can't use is shared equally among the others. On two cores, weights of 1,000, 100 and 1 use 30, 18 and 12 ms.
+
 ## What's proved
 These hold for any host and any vCPUs, whatever times their actions report and whenever they fail. They're about runs that return, except for the limit on slices.
 
