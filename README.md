@@ -51,7 +51,7 @@ demo/main.stet has guests that queue for one simulated disk. Run it with `stet r
 
 A `Report` has the figures as data, such as `periods[p][v].used`, `total(v)` and `vcpus[v].parking`, and as text in `vcpu_table()`, `period_table(v)` and `core_table()`.
 
-Choosing each slice looks at every vCPU and core. One simulated minute of 256 vCPUs on 64 cores takes about 4 s, and one simulated second of 2,048 on 256 takes about 2 s.
+Choosing each slice looks at every vCPU and core. One simulated minute of 256 vCPUs on 64 cores takes about 4 s, and one simulated second of 2,048 on 256 takes about 2 s. A host twice that size takes four times as long.
 
 ### Where use differs from weight
 Weights decide the credits exactly, but a busy vCPU isn't sure to get the time that it has credit for. Nothing carries over, so any shortfall comes again in every period.
@@ -75,25 +75,25 @@ Of the schedule:
 - A slice is as long as the host's, unless it stops where the vCPU's credit, its cap or the period runs out.
 - A period has at most one slice for each vCPU and microsecond, so no answers can keep it calling actions for ever. A run still waits as long as an action does, and it isn't proved that a run ends.
 - For each slice, the chosen vCPU's action is called once, with that slice. Its time and its wait are charged as it reported them.
-- A vCPU is parked exactly when its action fails, or reports a negative time or more than its slice. The report says when and why, and the vCPU is never chosen again.
+- A vCPU is parked exactly when its action fails, or reports a negative time or more than its slice. The final report says when and why, and the vCPU is never chosen again.
 - A run is refused for having no vCPUs or too much core time exactly when it does. Otherwise it only fails if one of its checks for a cancel does.
 
 ### Where the proofs stop
-- They start from the list of vCPUs, and end at `call_action`, the one line that calls a stored action. It's only tested that `run` passes on the list that `declare` returned, that the same list reaches that line, and that the line calls the action that it's asked for.
+- They start from the list of vCPUs, and end at `call_action`, the one line that calls a stored action. It's only tested that `run` passes on the list that `declare` returned, that the same list reaches that line, that the line calls the action that it's asked for, and that no other line calls one.
 - The claims about calls, such as that an action is called once for each slice, suppose that no action starts a run of its own. One may, and `is_sound` below still holds.
-- `run` takes your code, so `stet prove` says that its claim is proved "only for the closures and arguments that this program passes". Here those are the demo's and the scripts'. The scheduler behind it is proved for any answer that an action gives, but Stet doesn't carry that over to your program by itself. To have it proved of the code that you ship, put this on your function that calls `run`, as test/importer.sh does. It needs no proof steps.
+- `run` takes your code, so `stet prove` says that its claims are proved "only for the closures and arguments that this program passes". Here those are the demo's and the scripts'. The scheduler behind it is proved for any answer that an action gives, but Stet doesn't carry that over to your program by itself. To have the report's rules proved of the code that you ship, put this on your function that calls `run`, as test/importer.sh does. It needs no proof steps.
 
   ```stet
   claim if succeeds { vcpusched.is_sound(result, host, periods) }
   ```
-  That covers the caps, the credits and the number of periods, going by the weights and caps that the report lists. The other claims are on the package's private functions, and `stet prove deps` proves them again for the package's own code.
+  That covers the caps, the credits and the number of periods, going by the weights and caps that the report lists. The other claims are about the package's private functions, and `stet prove deps` proves them again for the package's own code.
 
 ## What's only tested
-- When a run checks for a cancel: before each period, even one in which nothing runs, and after each action.
+- That a check for a cancel fails only if there was one, and when a run checks: before each period, even one in which nothing runs, and after each action.
 - `total`, `length` and the tables.
 - Disks that fail, runs that overlap, and an action that contains its own panic.
 
 Whole runs are tested too, which covers the places where the proofs stop. Small ones are compared with a model that steps one microsecond at a time. Ones of a realistic size, with up to 300 vCPUs, weights up to a million and waits up to an hour, are audited slice by slice against the rules. A script runs 2,048 vCPUs on 256 cores.
 
 ## What's checked at run time
-The ranges of weights, caps, counts and times are checked at run time, where you build them, and one that's out of range panics. For a number from outside, use `Weight.of(n)` or the like, which returns none. `split` panics if it has no weights or a negative total, and `total` and `period_table` do if there's no such vCPU.
+The ranges of weights, caps, counts and times are checked at run time, where you build them, and one that's out of range panics. For a number from outside, use `Weight.of`, `Count.of`, `Length.of` or `Percent.of`, which return none. A `Cap` has no `of`, so check a fraction first: its numerator is from 0 to its denominator, which is at least 1. `split` panics if it has no weights or a negative total, and `total` and `period_table` do if there's no such vCPU.
