@@ -358,10 +358,13 @@ fn run_period(edit state: Machine, edit rows: [VcpuReport], vcpus: [Vcpu], numbe
   while state.next_turn() is some(turn) {
     invariant run_turn.calls.size + state.time_to_go() <= vcpus.size * state.period
     invariant reports_parkings(rows, state, number + 1) and state.has_settings_of(old state)
+
+    // A parked vCPU gets no turn, so it uses nothing.
     invariant every i, before in old state.accounts {
       if before.is_parked { state.accounts[i].is_parked and state.accounts[i].used == 0 }
     }
 
+    // Nor is its parking written over. Without these two steps, the search is long.
     invariant reports_causes(rows) and keeps_parkings(old rows, rows)
 
     if run_turn(edit state, vcpus, turn, number) is some(cause) {
