@@ -16,7 +16,8 @@ pub data Report {
 
 pub data VcpuReport { name: Text, weight: Weight, cap: Cap?, parking: Parking? = none }
 
-pub data Usage { credit: Duration, used: Duration }
+// `steal` is how long the vCPU was ready but had no core.
+pub data Usage { credit: Duration, used: Duration, steal: Duration }
 
 // When and why a vCPU was parked. `at` is the start of its last slice.
 pub data Parking { period: Size, at: Duration, cause: Cause }
@@ -42,10 +43,11 @@ Cause is Shown {
 pub fn Report.total(self, vcpu: Size) -> Usage {
   require vcpu < @vcpus.size
 
-  var total = Usage { credit: 0s, used: 0s }
+  var total = Usage { credit: 0s, used: 0s, steal: 0s }
   for usage in @periods {
     total.credit += usage[vcpu].credit
     total.used += usage[vcpu].used
+    total.steal += usage[vcpu].steal
   }
 
   total
@@ -91,7 +93,7 @@ pub fn Report.period_table(self, vcpu: Size) -> Text {
 
   var rows: List<List<Text>> = [["period", "credit us", "used us", "load"]]
   for number, usage in @periods {
-    Usage { credit, used } = usage[vcpu]
+    Usage { credit, used, .. } = usage[vcpu]
     rows.push(["{number}", micros(credit), micros(used), load(used, @period)])
   }
 

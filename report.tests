@@ -11,8 +11,11 @@ fn sample() -> Report {
       },
     ],
     periods: [
-      [Usage { credit: 1500us, used: 1500us }, Usage { credit: 1500us, used: 500us }],
-      [Usage { credit: 3ms, used: 2ms }, Usage { credit: 0s, used: 0s }],
+      [
+        Usage { credit: 1500us, used: 1500us, steal: 500us },
+        Usage { credit: 1500us, used: 500us, steal: 1500us },
+      ],
+      [Usage { credit: 3ms, used: 2ms, steal: 250us }, Usage { credit: 0s, used: 0s, steal: 0s }],
     ],
     cores: [4ms],
   }

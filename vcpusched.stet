@@ -72,6 +72,7 @@ pub fn run(host: Host, periods: Count, declare: scope fn() -> List<Vcpu>) -> Rep
   // An action is only called for a turn, and only its answer gets a vCPU charged or parked.
   claim never uses call_action except [run_turn]
   claim never uses Machine.charge except [run_turn]
+  claim never uses Machine.forfeit except [run_turn]
   claim never uses Machine.park except [run_turn]
 
   runs.keeping(() => run_vcpus(host, periods, declare()))
@@ -390,7 +391,11 @@ fn period_usage(state: Machine) -> List<Usage> {
   claim every i, each in result { each.used.micros() == state.accounts[i].used }
   claim is_usage_between(result, state.period_end - state.period, state.period_end, state.history)
 
-  state.accounts.map(account => Usage { credit: account.credit * 1us, used: account.used * 1us })
+  List.filled_by(state.accounts.size, vcpu => Usage {
+    credit: state.accounts[vcpu].credit * 1us,
+    used: state.accounts[vcpu].used * 1us,
+    steal: state.steal(vcpu) * 1us,
+  })
 }
 
 // Calls a vCPU's action and charges it. If that parks the vCPU, it returns why.
@@ -439,13 +444,13 @@ fn run_turn(edit state: Machine, vcpus: [Vcpu], turn: Turn, period: Size) -> Cau
 
   slice = TimeSlice { period, core: turn.core, start: turn.start * 1us, length: turn.length * 1us }
   outcome = call_action(vcpus, turn.vcpu, slice) catch fault {
-    state.park(turn.vcpu)
+    state.forfeit(turn)
     return :failed(fault.reason)
   }
 
   least = min(outcome.used, outcome.wait)
   if least < 0s {
-    state.park(turn.vcpu)
+    state.forfeit(turn)
     return :negative_time(least)
   }
 

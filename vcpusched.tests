@@ -22,8 +22,8 @@ test "busy vCPUs share the cores by weight, up to their caps" {
 
   expect report.vcpus.map(vcpu => vcpu.name) == ["web", "db", "batch"]
   expect used_by(report, 2) == List.filled(10, 6ms)
-  expect report.total(0) == Usage { credit: 200ms, used: 270ms }
-  expect report.total(1) == Usage { credit: 200ms, used: 270ms }
+  expect report.total(0) == Usage { credit: 200ms, used: 270ms, steal: 30ms }
+  expect report.total(1) == Usage { credit: 200ms, used: 270ms, steal: 30ms }
   expect report.cores == [300ms, 300ms]
 }
 
@@ -42,15 +42,16 @@ test "with long slices, equal vCPUs get the same unequal shares in every period"
 
 test "a vCPU with less than a slice of credit waits until the period is nearly over" {
   weights = List.filled(16, Weight(256)) + [Weight(8)]
-  expect last_usage(Host { cores: 16 }, weights)[16] == Usage { credit: 935us, used: 59us }
+  expect last_usage(Host { cores: 16 }, weights)[16]
+    == Usage { credit: 935us, used: 59us, steal: 29_941us }
   expect last_usage(Host { cores: 16, slice: 100us }, weights)[16].used == 900us
 }
 
 test "time that a vCPU can't use is shared equally, and not by weight" {
   expect last_usage(Host { cores: 2 }, [1_000, 100, 1]) == [
-    Usage { credit: 54_496us, used: 30ms },
-    Usage { credit: 5_450us, used: 17_946us },
-    Usage { credit: 54us, used: 12_054us },
+    Usage { credit: 54_496us, used: 30ms, steal: 0s },
+    Usage { credit: 5_450us, used: 17_946us, steal: 12_054us },
+    Usage { credit: 54us, used: 12_054us, steal: 17_946us },
   ]
 }
 
@@ -134,7 +135,7 @@ test "a run needs a vCPU" { expect run(one_core, 1, () => []) fails :no_vcpus }
 test "a run may have all the core time that a Duration holds, and no more" {
   host = Host { cores: 2, period: (1 << 58) * 1us, slice: forever }
   report = run(host, 2, () => [Vcpu { name: "a", weight: 1, work: busy }])
-  expect report.total(0) == Usage { credit: (1 << 60) * 1us, used: (1 << 59) * 1us }
+  expect report.total(0) == Usage { credit: (1 << 60) * 1us, used: (1 << 59) * 1us, steal: 0s }
   expect run(host, 3, () => [Vcpu { name: "a", weight: 1, work: busy }]) fails :too_long
 }
 

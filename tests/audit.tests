@@ -85,6 +85,7 @@ data Tally {
   limit: Duration,
   credit: Duration = 0s,
   used: Duration = 0s,
+  steal: Duration = 0s,
   away_until: Duration = 0s,
   parking: Parking? = none,
 }
@@ -113,6 +114,8 @@ fn Audit.begin_period(edit self, guests: [Guest], number: Int) {
   for i, edit vcpu in @vcpus {
     vcpu.credit = if vcpu.parking is none { total * guests[i].weight / whole } else { 0s }
     vcpu.used = 0s
+    vcpu.steal = 0s
+    vcpu.away_until = max(vcpu.away_until, @host.period * number)
     left_over -= vcpu.credit
   }
 
@@ -171,10 +174,17 @@ fn Audit.record(edit self, call: Call, end: Duration) {
   charged = if cause is some(:negative_time(_)) { 0s } else { min(used, length) }
   edit vcpu = @vcpus[call.vcpu]
   vcpu.used += charged
+  if call.outcome != (Outcome { used: 0s }) { vcpu.steal += start - vcpu.away_until }
   vcpu.away_until = if used == 0s and wait == 0s { end } else { start + used + wait }
   if cause is some(why) { vcpu.parking = Parking { period, at: start, cause: why } }
   @free_at[core] = start + charged
   @busy[core] += charged
+}
+
+fn Audit.end_period(edit self, end: Duration) {
+  for edit vcpu in @vcpus {
+    if vcpu.may_run() and vcpu.away_until < end { vcpu.steal += end - vcpu.away_until }
+  }
 }
 
 fn check_run(setup: Setup, report: Report, calls: [Call]) {
@@ -190,7 +200,9 @@ fn check_run(setup: Setup, report: Report, calls: [Call]) {
     }
 
     expect audit.first_chance() >= end
-    expect usage == audit.vcpus.map(vcpu => Usage { credit: vcpu.credit, used: vcpu.used })
+    audit.end_period(end)
+    expect usage
+      == audit.vcpus.map(vcpu => Usage { credit: vcpu.credit, used: vcpu.used, steal: vcpu.steal })
   }
 
   expect next == calls.size
@@ -202,6 +214,7 @@ fn check_run(setup: Setup, report: Report, calls: [Call]) {
     row = report.vcpus[i]
     expect row.name == "guest {i}" and row.weight == guest.weight and row.cap == guest.cap
     expect report.total(i).used.micros() == report.periods.sum(usage => usage[i].used.micros())
+    expect report.total(i).steal.micros() == report.periods.sum(usage => usage[i].steal.micros())
     expect report.total(i).credit.micros() == report.periods.sum(usage => usage[i].credit.micros())
   }
 }

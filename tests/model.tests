@@ -1,6 +1,6 @@
 // Compares the scheduler with a slow model that steps through a run one microsecond at a time.
 
-import vcpusched { Cap, Fault, Host, Outcome, Report, TimeSlice, Vcpu }
+import vcpusched { Cap, Fault, Host, Outcome, Report, TimeSlice, Usage, Vcpu }
 
 type Small = Int where 1 <= it <= 12
 type Few = Int where 1 <= it <= 4
@@ -69,9 +69,17 @@ fn run_for_real(setup: Setup) -> (Report, List<Call>) {
   }
 }
 
-data ModelVcpu { credit: Int = 0, used: Int = 0, away_until: Int = 0, parked_at: Int? = none }
+data ModelVcpu {
+  credit: Int = 0,
+  used: Int = 0,
+  steal: Int = 0,
+  // How much of the steal came since its last slice.
+  stretch: Int = 0,
+  away_until: Int = 0,
+  parked_at: Int? = none,
+}
 
-data Model { vcpus: List<ModelVcpu>, calls: List<Call> = [], periods: List<List<(Int, Int)>> = [] }
+data Model { vcpus: List<ModelVcpu>, calls: List<Call> = [], periods: List<List<Usage>> = [] }
 
 fn run_model(setup: Setup) -> Model {
   var model = Model { vcpus: List.filled(setup.guests.size, ModelVcpu {}) }
@@ -85,9 +93,15 @@ fn run_model(setup: Setup) -> Model {
           model.dispatch(setup, vcpu, core, now, end)
         }
       }
+
+      model.count_steal(setup, now)
     }
 
-    model.periods.push(model.vcpus.map(vcpu => (vcpu.credit, vcpu.used)))
+    model.periods.push(model.vcpus.map(vcpu => Usage {
+      credit: vcpu.credit * 1us,
+      used: vcpu.used * 1us,
+      steal: vcpu.steal * 1us,
+    }))
   }
 
   model
@@ -98,6 +112,8 @@ fn Model.hand_out(edit self, setup: Setup) {
   for i in 0..@vcpus.size {
     @vcpus[i].credit = 0
     @vcpus[i].used = 0
+    @vcpus[i].steal = 0
+    @vcpus[i].stretch = 0
     if @vcpus[i].parked_at is none { live.push(i) }
   }
 
@@ -115,12 +131,25 @@ fn Model.is_free(self, core: Int, now: Int) -> Bool {
 
 fn limit_of(setup: Setup, vcpu: Int) -> Int { setup.period * (setup.guests[vcpu].cap else 7) / 7 }
 
+fn Model.is_ready(self, setup: Setup, index: Int, now: Int) -> Bool {
+  vcpu = @vcpus[index]
+  vcpu.parked_at is none and vcpu.away_until <= now and vcpu.used < limit_of(setup, index)
+}
+
+// Whoever is still ready once the cores are taken loses this microsecond.
+fn Model.count_steal(edit self, setup: Setup, now: Int) {
+  for i in 0..@vcpus.size {
+    if @is_ready(setup, i, now) {
+      @vcpus[i].steal += 1
+      @vcpus[i].stretch += 1
+    }
+  }
+}
+
 fn Model.choose(self, setup: Setup, now: Int) -> Int? {
   var ready = List<(Int, Int)>()
   for i, vcpu in @vcpus {
-    if vcpu.parked_at is none and vcpu.away_until <= now and vcpu.used < limit_of(setup, i) {
-      ready.push((vcpu.used - vcpu.credit, i))
-    }
+    if @is_ready(setup, i, now) { ready.push((vcpu.used - vcpu.credit, i)) }
   }
 
   ready.sort()
@@ -141,6 +170,8 @@ fn Model.dispatch(edit self, setup: Setup, index: Int, core: Int, now: Int, end:
   (time, wait) = answer(step, length) else (0, 0)
   used = min(time, length)
   vcpu.used += used
+  if step is :idle { vcpu.steal -= vcpu.stretch }
+  vcpu.stretch = 0
   vcpu.away_until = if step is :idle { end } else { now + used + wait }
   if step is :crash | :overrun { vcpu.parked_at = now }
   @calls.push(Call { vcpu: index, core, start: now, length, used })
@@ -150,8 +181,7 @@ test "a run offers the model's slices, and reports the model's figures" (setup: 
   (report, calls) = run_for_real(setup)
   model = run_model(setup)
   expect calls == model.calls
-  expect report.periods.map(row => row.map(each => (each.credit.micros(), each.used.micros())))
-    == model.periods
+  expect report.periods == model.periods
   expect report.vcpus.map(vcpu => vcpu.parking.map(parking => parking.at.micros()))
     == model.vcpus.map(vcpu => vcpu.parked_at)
 
@@ -180,6 +210,25 @@ test "no action sees its vCPU or its core in use twice, or more than its cap" (s
 
     if setup.guests[call.vcpu].cap is some(sevenths) {
       expect (used + call.length) * 7 <= setup.period * sevenths
+    }
+  }
+}
+
+// This doesn't use the model either.
+test "steal fits in the time that a vCPU didn't run and every core did" (setup: Setup) {
+  (report, calls) = run_for_real(setup)
+  for number, usage in report.periods {
+    for vcpu, each in usage {
+      var crowded_out = 0us
+      for now in number * setup.period..(number + 1) * setup.period {
+        running = calls.filter(call => call.start <= now < call.start + call.used)
+        if running.size == setup.cores and running.all(call => call.vcpu != vcpu) {
+          crowded_out += 1us
+        }
+      }
+
+      expect 0s <= each.steal <= crowded_out
+      expect each.used + each.steal <= report.period
     }
   }
 }

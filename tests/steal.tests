@@ -1,0 +1,55 @@
+// Which of a vCPU's time counts as steal.
+
+import vcpusched { Cap, Fault, Host, Outcome, Report, TimeSlice, Vcpu }
+
+fn busy(slice: TimeSlice) -> Outcome { Outcome { used: slice.length } }
+
+fn steal_of(report: Report, vcpu: Size) -> List<Duration> {
+  report.periods.map(usage => usage[vcpu].steal)
+}
+
+// A vCPU gets its first slice after 1 ms, and gives this answer, or fails if it's none.
+fn steal_before(answer: Outcome?) -> Duration {
+  report = vcpusched.run(Host { cores: 1 }, 1, () => [
+    Vcpu { name: "first", weight: 1, work: busy },
+    Vcpu { name: "second", weight: 1, work: _ => answer else fail Fault { reason: "crashed" } },
+  ])
+
+  report.total(1).steal
+}
+
+test "the wait for a slice is steal, unless the answer is idle" {
+  expect steal_before(Outcome { used: 0s }) == 0s
+  expect steal_before(Outcome { used: 0s, wait: 1h }) == 1ms
+  expect steal_before(Outcome { used: 1us, wait: 1h }) == 1ms
+}
+
+test "the wait for a slice that parks the vCPU is steal, and the time after it isn't" {
+  expect steal_before(none) == 1ms
+  expect steal_before(Outcome { used: 5ms }) == 1ms
+  expect steal_before(Outcome { used: 0s, wait: -1us }) == 1ms
+}
+
+test "time at a cap isn't steal" {
+  report = vcpusched.run(Host { cores: 1, period: 10ms }, 2, () => [
+    Vcpu { name: "busy", weight: 1, work: busy },
+    Vcpu { name: "capped", weight: 1, cap: Cap.percent(20), work: busy },
+    Vcpu { name: "barred", weight: 1, cap: Cap.percent(0), work: busy },
+  ])
+
+  expect steal_of(report, 1) == [2ms, 2ms] and steal_of(report, 2) == [0s, 0s]
+}
+
+// It's first asked at 5 ms, is ready again at 7 ms, and has nothing to do when it's asked at 15 ms.
+fn reads_once(slice: TimeSlice) -> Outcome {
+  if slice.period == 0 { Outcome { used: 0s, wait: 2ms } } else { Outcome { used: 0s } }
+}
+
+test "steal up to a period's end counts, even if the next slice is idle" {
+  report = vcpusched.run(Host { cores: 1, period: 10ms, slice: 5ms }, 2, () => [
+    Vcpu { name: "busy", weight: 1, work: busy },
+    Vcpu { name: "reader", weight: 1, work: reads_once },
+  ])
+
+  expect steal_of(report, 1) == [8ms, 0s]
+}
