@@ -26,10 +26,10 @@ fn main() {
 }
 ```
 ```text
-vCPU    weight    cap  credit us  used us    load  peak us  parked
-web          2      -    340,000  300,000  100.0%   30,000  -
-batch        1  25.0%    170,000   75,000   25.0%    7,500  -
-backup       1      -     90,000   50,000   16.6%   10,000  in period 5, failed: the disk died
+vCPU    weight    cap  credit us  used us  steal us    load  peak us  parked
+web          2      -    340,000  300,000         0  100.0%   30,000  -
+batch        1  25.0%    170,000   75,000    20,000   25.0%    7,500  -
+backup       1      -     90,000   50,000     1,000   16.6%   10,000  in period 5, failed: the disk died
 
 core  busy us  idle us    load
    0  300,000        0  100.0%

@@ -61,7 +61,7 @@ pub Report is Shown {
 // peak is the most that it used in one period.
 pub fn Report.vcpu_table(self) -> Text {
   var rows: List<List<Text>> = [
-    ["vCPU", "weight", "cap", "credit us", "used us", "load", "peak us", "parked"],
+    ["vCPU", "weight", "cap", "credit us", "used us", "steal us", "load", "peak us", "parked"],
   ]
   for i, vcpu in @vcpus {
     total = @total(i)
@@ -74,6 +74,7 @@ pub fn Report.vcpu_table(self) -> Text {
       if vcpu.cap is some(cap) { percent(cap.numerator, cap.denominator) } else { "-" },
       micros(total.credit),
       micros(total.used),
+      micros(total.steal),
       load(total.used, @length()),
       micros(peak),
       if vcpu.parking is some(parking) {
@@ -84,20 +85,20 @@ pub fn Report.vcpu_table(self) -> Text {
     ])
   }
 
-  unicode.format_table(rows, [:left, :right, :right, :right, :right, :right, :right])
+  unicode.format_table(rows, [:left, :right, :right, :right, :right, :right, :right, :right])
 }
 
 // A row for each period, with one vCPU's usage in it.
 pub fn Report.period_table(self, vcpu: Size) -> Text {
   require vcpu < @vcpus.size
 
-  var rows: List<List<Text>> = [["period", "credit us", "used us", "load"]]
+  var rows: List<List<Text>> = [["period", "credit us", "used us", "steal us", "load"]]
   for number, usage in @periods {
-    Usage { credit, used, .. } = usage[vcpu]
-    rows.push(["{number}", micros(credit), micros(used), load(used, @period)])
+    Usage { credit, used, steal } = usage[vcpu]
+    rows.push(["{number}", micros(credit), micros(used), micros(steal), load(used, @period)])
   }
 
-  unicode.format_table(rows, [:right, :right, :right, :right])
+  unicode.format_table(rows, [:right, :right, :right, :right, :right])
 }
 
 // A row for each physical core.

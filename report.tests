@@ -23,9 +23,9 @@ fn sample() -> Report {
 
 test "a report shows a table of vCPUs and one of cores" {
   expect "{sample()}".lines() == [
-    "vCPU  weight    cap  credit us  used us   load  peak us  parked",
-    "web      256  66.6%      4,500    3,500  58.3%    2,000  -",
-    "db       256      -      1,500      500   8.3%      500  in period 0, failed: bad sector",
+    "vCPU  weight    cap  credit us  used us  steal us   load  peak us  parked",
+    "web      256  66.6%      4,500    3,500       750  58.3%    2,000  -",
+    "db       256      -      1,500      500     1,500   8.3%      500  in period 0, failed: bad sector",
     "",
     "core  busy us  idle us   load",
     "   0    4,000    2,000  66.6%",
@@ -34,9 +34,9 @@ test "a report shows a table of vCPUs and one of cores" {
 
 test "each vCPU has a table of its periods" {
   expect sample().period_table(0).lines() == [
-    "period  credit us  used us   load",
-    "     0      1,500    1,500  50.0%",
-    "     1      3,000    2,000  66.6%",
+    "period  credit us  used us  steal us   load",
+    "     0      1,500    1,500       500  50.0%",
+    "     1      3,000    2,000       250  66.6%",
   ]
 }
 
