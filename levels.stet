@@ -15,6 +15,10 @@ pub fn Level.is_below(self, other: Level) -> Bool {
   i128(@time) * other.weight < i128(other.time) * @weight
 }
 
+pub fn higher(a: Level, b: Level) -> Level {
+  if a.is_below(b) { b } else { a }
+}
+
 // The time that this level has above `mark`, which is what a vCPU owes when a period ends.
 pub fn Level.debt_above(self, mark: Level) -> Int {
   claim 0 <= result <= @time

@@ -4,11 +4,19 @@
 must only panic explicitly
 
 import ./credits { Cap, Weight }
+import ./levels { Level }
 
 // The longest time that a Duration holds, which is about 36,000 years.
 pub const max_time = 1 << 60
 
 pub type Micros = Int where 0 <= it <= max_time
+
+// Who gets a free core.
+pub type Policy =
+  // The ready vCPU with the most credit left in this period.
+  | credit
+  // The ready vCPU that has had the least time for its weight, counting what it owes from before.
+  | fair
 
 // One vCPU's settings, and its figures for the current period.
 pub data Account {
@@ -20,6 +28,8 @@ pub data Account {
   used: Micros = 0,
   // How long it was ready with no core, up to its last turn. `Machine.steal` adds the time since.
   steal: Micros = 0,
+  // What it owes from earlier periods, under the fair policy.
+  debt: Micros = 0,
   // When its last slice, and any wait after that, is over.
   ready_at: Int = 0,
   is_parked: Bool = false,
@@ -33,7 +43,10 @@ pub data Turn { vcpu: Size, core: Size, start: Micros, length: Micros }
 pub type Machine {
   pub readonly period: Micros,
   pub readonly slice: Micros,
+  pub readonly policy: Policy,
   pub readonly period_end: Micros = 0,
+  // The highest level at which a turn of this period began.
+  pub readonly mark: Level = levels.lowest,
   pub readonly accounts: List<Account>,
   pub readonly cores: List<Core>,
   // Each turn so far, with the length that it was charged for.
@@ -152,6 +165,7 @@ pub fn Machine.new(
   period: Micros,
   slice: Micros,
   take accounts: List<Account>,
+  policy: Policy,
 ) -> Machine {
   proved require cores >= 1, period >= 1, slice >= 1, cores * period <= max_time
   proved require accounts.size >= 1,
@@ -160,10 +174,10 @@ pub fn Machine.new(
   claim result.period == period and result.slice == slice and result.period_end == 0
   claim result.cores.size == cores and result.accounts == old accounts
 
-  Machine { period, slice, accounts, cores: List.filled(cores, Core {}) }
+  Machine { period, slice, policy, accounts, cores: List.filled(cores, Core {}) }
 }
 
-// Hands out a new period's credits. Nothing that was saved or overspent carries over.
+// Hands out a new period's credits. Only the fair policy's debts carry over.
 pub fn Machine.begin_period(edit self) {
   proved require @period_end + @period <= max_time, not @is_all_parked()
   proved require @is_period_over()
@@ -185,11 +199,13 @@ pub fn Machine.begin_period(edit self) {
   for i, edit account in @accounts {
     account.credit = shares[i]
     account.allowance = if account.cap is some(cap) { cap.allowance(@period) } else { @period }
+    if @policy is :fair { account.debt = account.level().debt_above(@mark) }
     account.used = 0
     account.steal = 0
   }
 
   for edit core in @cores { core.free_at = @period_end }
+  @mark = levels.lowest
   @period_end += @period
 }
 
@@ -200,9 +216,15 @@ pub fn Machine.next_turn(self) -> Turn? {
   start = max(@first_ready_time(), @first_free_time())
   if start >= @period_end { return none }
 
-  vcpu = @richest_ready_vcpu(start) else panic("a vCPU is ready by the first ready time")
+  chosen = match @policy {
+    :credit => @richest_ready_vcpu(start)
+    :fair => @lowest_ready_vcpu(start)
+  }
+
+  vcpu = chosen else panic("a vCPU is ready by the first ready time")
   core = @cores.find_where(each => each.free_at <= start) else panic("a core is free by then")
-  Turn { vcpu, core, start, length: min(@accounts[vcpu].longest_turn(@slice), @period_end - start) }
+  length = min(@accounts[vcpu].longest_turn(@slice, @policy), @period_end - start)
+  Turn { vcpu, core, start, length }
 }
 
 // Whether this is the one turn that the rules choose.
@@ -274,6 +296,7 @@ pub fn Machine.charge(edit self, turn: Turn, used: Micros, wait: Micros) {
 
   end = turn.start + used
   edit account = @accounts[turn.vcpu]
+  @mark = levels.higher(@mark, account.level())
   if used == 0 and wait == 0 {
     // It has nothing to do, so it wasn't kept from anything, and asking it again would never end.
     account.ready_at = @period_end
@@ -308,6 +331,7 @@ pub fn Machine.forfeit(edit self, turn: Turn) {
   proved require @is_next(turn)
 
   edit account = @accounts[turn.vcpu]
+  @mark = levels.higher(@mark, account.level())
   account.steal += account.time_ready(@period_end - @period, turn.start)
   account.ready_at = turn.start
   account.is_parked = true
@@ -381,6 +405,18 @@ fn Machine.richest_ready_vcpu(self, now: Int) -> Size? {
   richest
 }
 
+fn Machine.lowest_ready_vcpu(self, now: Int) -> Size? {
+  var lowest: Size? = none, least = levels.lowest
+  for i, account in @accounts {
+    if account.is_ready(now) and (lowest is none or account.level().is_below(least)) {
+      lowest = i
+      least = account.level()
+    }
+  }
+
+  lowest
+}
+
 fn Account.stake(self) -> credits.Stake {
   if @is_parked { 0 } else { @weight }
 }
@@ -397,9 +433,11 @@ fn Account.time_ready(self, period_start: Int, now: Int) -> Int {
 // The credit that's left. It's negative once the vCPU has run on time that nobody else wanted.
 fn Account.balance(self) -> Int { @credit - @used }
 
-// A turn stops where the credit runs out, so that a vCPU can't spend the share of one that's still
-// in line.
-fn Account.longest_turn(self, slice: Micros) -> Int {
+fn Account.level(self) -> Level { Level { time: @debt + @used, weight: @weight } }
+
+// Under the credit policy, a turn stops where the credit runs out, so that a vCPU can't spend the
+// share of one that's still in line.
+fn Account.longest_turn(self, slice: Micros, policy: Policy) -> Int {
   length = min(slice, @allowance - @used)
-  if @balance() > 0 { min(length, @balance()) } else { length }
+  if policy is :credit and @balance() > 0 { min(length, @balance()) } else { length }
 }

@@ -15,23 +15,23 @@ fn busy_period(edit machine: Machine) -> List<Turn> {
 }
 
 test "the vCPU with the most credit runs, and the earliest declared wins a tie" {
-  var machine = Machine.new(1, 40, 10, [uncapped(1), uncapped(3)])
+  var machine = Machine.new(1, 40, 10, [uncapped(1), uncapped(3)], :credit)
   expect busy_period(edit machine).map(turn => turn.vcpu) == [1, 1, 0, 1]
 }
 
 test "a turn ends where its vCPU's credit does" {
-  var machine = Machine.new(1, 10, 10, [uncapped(1), uncapped(1), uncapped(1)])
+  var machine = Machine.new(1, 10, 10, [uncapped(1), uncapped(1), uncapped(1)], :credit)
   expect busy_period(edit machine).map(turn => turn.length) == [4, 3, 3]
 }
 
 test "a vCPU with credit for two cores still runs on one" {
-  var machine = Machine.new(2, 30, 10, [uncapped(1)])
+  var machine = Machine.new(2, 30, 10, [uncapped(1)], :credit)
   expect busy_period(edit machine).map(turn => turn.start) == [0, 10, 20]
   expect machine.cores.map(core => core.busy) == [30, 0]
 }
 
 test "a cap leaves the core idle, and starts again in each period" {
-  var machine = Machine.new(1, 100, 10, [Account { weight: 1, cap: Cap.percent(25) }])
+  var machine = Machine.new(1, 100, 10, [Account { weight: 1, cap: Cap.percent(25) }], :credit)
   for start in [0, 100] {
     expect busy_period(edit machine).map(turn => (turn.start - start, turn.length))
       == [(0, 10), (10, 10), (20, 5)]
@@ -39,13 +39,14 @@ test "a cap leaves the core idle, and starts again in each period" {
 }
 
 test "time that a capped vCPU can't use goes to one that's out of credit" {
-  var machine = Machine.new(1, 100, 10, [Account { weight: 9, cap: Cap.percent(20) }, uncapped(1)])
+  var machine =
+    Machine.new(1, 100, 10, [Account { weight: 9, cap: Cap.percent(20) }, uncapped(1)], :credit)
   _ = busy_period(edit machine)
   expect machine.accounts.map(account => (account.credit, account.used)) == [(90, 20), (10, 80)]
 }
 
 test "a wait frees the core, and can last into a later period" {
-  var machine = Machine.new(1, 100, 10, [uncapped(1)])
+  var machine = Machine.new(1, 100, 10, [uncapped(1)], :credit)
   machine.begin_period()
   machine.charge(machine.next_turn() else panic("it's ready"), 4, 190)
   expect machine.next_turn() is none
@@ -53,7 +54,7 @@ test "a wait frees the core, and can last into a later period" {
 }
 
 test "a vCPU with nothing to do sits out the rest of the period" {
-  var machine = Machine.new(1, 100, 10, [uncapped(1)])
+  var machine = Machine.new(1, 100, 10, [uncapped(1)], :credit)
   machine.begin_period()
   machine.charge(machine.next_turn() else panic("it's ready"), 0, 0)
   expect machine.next_turn() is none
@@ -61,7 +62,7 @@ test "a vCPU with nothing to do sits out the rest of the period" {
 }
 
 test "a parked vCPU gets no more turns, and the others share its later credits" {
-  var machine = Machine.new(1, 11, 10, [uncapped(5), uncapped(1), uncapped(1)])
+  var machine = Machine.new(1, 11, 10, [uncapped(5), uncapped(1), uncapped(1)], :credit)
   machine.begin_period()
   machine.park(0)
   expect machine.next_turn()?.vcpu == 1

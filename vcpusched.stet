@@ -1,4 +1,4 @@
-// Runs virtual CPUs on simulated physical cores by weighted credits.
+// Runs virtual CPUs on simulated physical cores by weight, under a choice of policies.
 //
 // Time is simulated. It passes by what the work actions report, and not by how long they take.
 
@@ -15,6 +15,7 @@ import ./report
 pub type Weight = credits.Weight
 pub type Cap = credits.Cap
 pub type Percent = credits.Percent
+pub type Policy = machine.Policy
 pub type Report = report.Report
 pub type VcpuReport = report.VcpuReport
 pub type Usage = report.Usage
@@ -26,7 +27,7 @@ pub type Length = Duration where it > 0s
 
 // The physical machine. `period` is the accounting period, and `slice` is the longest that a vCPU
 // keeps a core before the scheduler chooses again.
-pub data Host { cores: Count, period: Length = 30ms, slice: Length = 1ms }
+pub data Host { cores: Count, period: Length = 30ms, slice: Length = 1ms, policy: Policy = :credit }
 
 pub data Vcpu {
   name: Text,
@@ -263,7 +264,7 @@ fn run_vcpus(host: Host, periods: Count, vcpus: [Vcpu]) -> Report fails RunError
   if host.cores > max_time / period / periods { fail :too_long }
 
   accounts = vcpus.map(vcpu => Account { weight: vcpu.weight, cap: vcpu.cap })
-  var state = Machine.new(host.cores, period, host.slice.micros(), accounts)
+  var state = Machine.new(host.cores, period, host.slice.micros(), accounts, host.policy)
   run_periods(edit state, host, periods, vcpus)
 }
 
