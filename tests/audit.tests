@@ -2,7 +2,9 @@
 // each action was offered and what it answered, and then audits that record against the rules.
 
 import random
-import vcpusched { Cap, Cause, Fault, Host, Outcome, Parking, Report, TimeSlice, Usage, Vcpu }
+import vcpusched {
+  Cap, Cause, Fault, Host, Outcome, Parking, Policy, Report, TimeSlice, Usage, Vcpu,
+}
 
 type Habit = computes | reads | sleeps | misbehaves
 
@@ -17,13 +19,13 @@ fn pick<T: Copy + Owned>(edit rng: random.Rng, choices: [T]) -> T {
 }
 
 // The round numbers that people choose, and arbitrary ones between them.
-fn draw_setup(edit rng: random.Rng) -> Setup {
+fn draw_setup(edit rng: random.Rng, policy: Policy) -> Setup {
   slice = pick(edit rng, [100us, 1ms, 2ms, 5ms, 10ms, 30ms, 1s, (1 + rng.below(50_000)) * 1us])
   period = pick(edit rng, [slice * 6, slice * 10, (1 + rng.below(slice.micros() * 8)) * 1us])
   cores = pick(edit rng, [1, 2, 4, 8, 16, 1 + rng.below(40)])
   var guests = List<Guest>()
   for _ in 0..1 + rng.below(4 * cores + 24) { guests.push(draw_guest(edit rng)) }
-  Setup { host: Host { cores, period, slice }, periods: 1 + rng.below(8), guests }
+  Setup { host: Host { cores, period, slice, policy }, periods: 1 + rng.below(8), guests }
 }
 
 fn draw_guest(edit rng: random.Rng) -> Guest {
@@ -82,21 +84,34 @@ fn declare(guests: [Guest]) -> List<Vcpu> {
 
 // What the calls so far say of one vCPU. `limit` is the most that it may use in a period.
 data Tally {
+  weight: Int,
   limit: Duration,
   credit: Duration = 0s,
   used: Duration = 0s,
   steal: Duration = 0s,
+  debt: Duration = 0s,
   away_until: Duration = 0s,
   parking: Parking? = none,
 }
 
 fn Tally.may_run(self) -> Bool { @parking is none and @used < @limit }
 
-data Audit { host: Host, vcpus: List<Tally>, free_at: List<Duration>, busy: List<Duration> }
+// Its level is this divided by its weight.
+fn Tally.owed(self) -> Int { (@debt + @used).micros() }
+
+// `starts` has the tally that each slice of this period began with.
+data Audit {
+  host: Host,
+  vcpus: List<Tally>,
+  free_at: List<Duration>,
+  busy: List<Duration>,
+  starts: List<Tally> = [],
+}
 
 fn Audit.new(setup: Setup) -> Audit {
   period = setup.host.period
   vcpus = setup.guests.map(guest => Tally {
+    weight: guest.weight,
     limit: if guest.cap is some(cap) { period * cap.numerator / cap.denominator } else { period },
   })
 
@@ -149,12 +164,16 @@ fn Audit.check_offer(self, call: Call, end: Duration) {
   expect chosen.may_run() and chosen.away_until <= start
   for i, other in @vcpus {
     if other.may_run() and other.away_until <= start {
-      expect (other.credit - other.used, call.vcpu) <= (left, i)
+      match @host.policy {
+        :credit => expect (other.credit - other.used, call.vcpu) <= (left, i)
+        :fair =>
+          expect (chosen.owed() * other.weight, call.vcpu) <= (other.owed() * chosen.weight, i)
+      }
     }
   }
 
   longest = min(@host.slice, min(end - start, chosen.limit - chosen.used))
-  expect length == if 0s < left < longest { left } else { longest }
+  expect length == if @host.policy is :credit and 0s < left < longest { left } else { longest }
 }
 
 fn Audit.record(edit self, call: Call, end: Duration) {
@@ -172,6 +191,7 @@ fn Audit.record(edit self, call: Call, end: Duration) {
   }
 
   charged = if cause is some(:negative_time(_)) { 0s } else { min(used, length) }
+  @starts.push(@vcpus[call.vcpu])
   edit vcpu = @vcpus[call.vcpu]
   vcpu.used += charged
   if call.outcome != (Outcome { used: 0s }) { vcpu.steal += start - vcpu.away_until }
@@ -182,8 +202,18 @@ fn Audit.record(edit self, call: Call, end: Duration) {
 }
 
 fn Audit.end_period(edit self, end: Duration) {
+  var mark = 0, per = 1
+  for start in @starts {
+    if start.owed() * per > mark * start.weight {
+      mark = start.owed()
+      per = start.weight
+    }
+  }
+
+  @starts.clear()
   for edit vcpu in @vcpus {
     if vcpu.may_run() and vcpu.away_until < end { vcpu.steal += end - vcpu.away_until }
+    vcpu.debt = max(vcpu.owed() - (mark * vcpu.weight).ceil_div(per), 0) * 1us
   }
 }
 
@@ -228,7 +258,7 @@ fn run_and_check(setup: Setup, take rng: random.Rng) {
 
 test "a host of a realistic size keeps every rule" (seed: u32) {
   var rng = random.new(Int(seed))
-  setup = draw_setup(edit rng)
+  setup = draw_setup(edit rng, each(Policy.all))
   run_and_check(setup, rng)
 }
 
@@ -236,5 +266,8 @@ test "a wide host and a long run keep every rule" {
   (cores, vcpus, periods) = each((64, 300, 2), (2, 24, 400))
   var rng = random.new(1), guests = List<Guest>()
   for _ in 0..vcpus { guests.push(draw_guest(edit rng)) }
-  run_and_check(Setup { host: Host { cores, slice: 5ms }, periods, guests }, rng)
+  run_and_check(
+    Setup { host: Host { cores, slice: 5ms, policy: each(Policy.all) }, periods, guests },
+    rng,
+  )
 }

@@ -1,6 +1,6 @@
 // Compares the scheduler with a slow model that steps through a run one microsecond at a time.
 
-import vcpusched { Cap, Fault, Host, Outcome, Report, TimeSlice, Usage, Vcpu }
+import vcpusched { Cap, Fault, Host, Outcome, Policy, Report, TimeSlice, Usage, Vcpu }
 
 type Small = Int where 1 <= it <= 12
 type Few = Int where 1 <= it <= 4
@@ -14,7 +14,7 @@ data Guest { weight: Small, cap: Sevenths?, script: Script }
 
 type Guests = List<Guest> where 1 <= it.size <= 6
 
-data Setup { cores: Few, period: Small, slice: Few, periods: Few, guests: Guests }
+data Setup { cores: Few, period: Small, slice: Few, periods: Small, policy: Policy, guests: Guests }
 data Call { vcpu: Int, core: Int, start: Int, length: Int, used: Int }
 
 // The time that a step reports and the wait after it, or none if it fails.
@@ -62,7 +62,13 @@ fn declare(guests: [Guest]) -> List<Vcpu> {
 }
 
 fn run_for_real(setup: Setup) -> (Report, List<Call>) {
-  host = Host { cores: setup.cores, period: setup.period * 1us, slice: setup.slice * 1us }
+  host = Host {
+    cores: setup.cores,
+    period: setup.period * 1us,
+    slice: setup.slice * 1us,
+    policy: setup.policy,
+  }
+
   with Recorder = Recording {} {
     report = vcpusched.run(host, setup.periods, () => declare(setup.guests))
     (report, Recorder.so_far())
@@ -75,11 +81,20 @@ data ModelVcpu {
   steal: Int = 0,
   // How much of the steal came since its last slice.
   stretch: Int = 0,
+  debt: Int = 0,
   away_until: Int = 0,
   parked_at: Int? = none,
 }
 
-data Model { vcpus: List<ModelVcpu>, calls: List<Call> = [], periods: List<List<Usage>> = [] }
+// Every Small weight divides this, so a level times this is a whole number.
+const scale = 27_720
+
+data Model {
+  vcpus: List<ModelVcpu>,
+  mark: Int = 0,
+  calls: List<Call> = [],
+  periods: List<List<Usage>> = [],
+}
 
 fn run_model(setup: Setup) -> Model {
   var model = Model { vcpus: List.filled(setup.guests.size, ModelVcpu {}) }
@@ -102,6 +117,8 @@ fn run_model(setup: Setup) -> Model {
       used: vcpu.used * 1us,
       steal: vcpu.steal * 1us,
     }))
+
+    model.settle_debts(setup)
   }
 
   model
@@ -123,6 +140,19 @@ fn Model.hand_out(edit self, setup: Setup) {
   for i in live {
     if @vcpus.sum(vcpu => vcpu.credit) < total { @vcpus[i].credit += 1 }
   }
+}
+
+fn Model.level(self, setup: Setup, index: Int) -> Int {
+  (@vcpus[index].debt + @vcpus[index].used) * scale / setup.guests[index].weight
+}
+
+fn Model.settle_debts(edit self, setup: Setup) {
+  for i, edit vcpu in @vcpus {
+    owed = (vcpu.debt + vcpu.used) * scale - @mark * setup.guests[i].weight
+    vcpu.debt = max(owed.floor_div(scale), 0)
+  }
+
+  @mark = 0
 }
 
 fn Model.is_free(self, core: Int, now: Int) -> Bool {
@@ -149,7 +179,11 @@ fn Model.count_steal(edit self, setup: Setup, now: Int) {
 fn Model.choose(self, setup: Setup, now: Int) -> Int? {
   var ready = List<(Int, Int)>()
   for i, vcpu in @vcpus {
-    if @is_ready(setup, i, now) { ready.push((vcpu.used - vcpu.credit, i)) }
+    if @is_ready(setup, i, now) {
+      ready.push(
+        (if setup.policy is :fair { @level(setup, i) } else { vcpu.used - vcpu.credit }, i)
+      )
+    }
   }
 
   ready.sort()
@@ -157,12 +191,13 @@ fn Model.choose(self, setup: Setup, now: Int) -> Int? {
 }
 
 fn Model.dispatch(edit self, setup: Setup, index: Int, core: Int, now: Int, end: Int) {
+  @mark = max(@mark, @level(setup, index))
   edit vcpu = @vcpus[index]
   var length = 1
   while length < setup.slice
       and now + length < end
       and vcpu.used + length < limit_of(setup, index)
-      and vcpu.used + length != vcpu.credit {
+      and (setup.policy is :fair or vcpu.used + length != vcpu.credit) {
     length += 1
   }
 
@@ -230,5 +265,27 @@ test "steal fits in the time that a vCPU didn't run and every core did" (setup: 
       expect 0s <= each.steal <= crowded_out
       expect each.used + each.steal <= report.period
     }
+  }
+}
+
+// The others may do anything, and are declared before and between the two.
+test "under fair on one core, neither of two busy vCPUs gets far ahead of the other" (
+  setup: Setup,
+  weights: (Small, Small),
+) {
+  first = Guest { weight: weights.0, cap: none, script: [:busy] }
+  last = Guest { weight: weights.1, cap: none, script: [:busy] }
+  others = setup.guests.first_items(4)
+  half = others.size / 2
+  guests = others[..half] + [first] + others[half..] + [last]
+  (report, _) = run_for_real(Setup { ..setup, cores: 1, policy: :fair, guests })
+
+  var a = 0, b = 0
+  for number, usage in report.periods {
+    a += usage[half].used.micros()
+    b += usage[guests.size - 1].used.micros()
+    lead = setup.slice + number + 1
+    expect (a - lead) * last.weight <= b * first.weight
+    expect (b - lead) * first.weight <= a * last.weight
   }
 }
