@@ -69,12 +69,24 @@ pub type Machine {
       or not fits_cap(account.allowance + 1, account.cap, @period)
   }
 
+  // A vCPU's used time and its steal both fit in the part of the period that's behind it.
+  claim every account in @accounts {
+    account.used + account.steal
+      <= max(min(account.ready_at, @period_end) - (@period_end - @period), 0)
+  }
+
+  claim every account in @accounts { account.debt <= @period_end }
+
   // Once a period has begun, its credits add up to the time that the cores have in it.
   claim @period_end == 0 or @accounts.sum(account => account.credit) == @cores.size * @period
 
   claim every method { @has_settings_of(old self) }
 
   claim every method except [begin_period] { @credit_list() == (old self).credit_list() }
+
+  claim every method except [begin_period] {
+    every i, before in old @accounts { @accounts[i].debt == before.debt }
+  }
 
   // A parked vCPU stays parked.
   claim every method {
@@ -122,6 +134,7 @@ pub spec fn core_time(turns: [Turn], core: Int) -> Int {
 pub spec fn Machine.has_settings_of(self, other: Machine) -> Bool {
   @period == other.period
     and @slice == other.slice
+    and @policy == other.policy
     and @cores.size == other.cores.size
     and @accounts.size == other.accounts.size
     and every i, account in other.accounts {
@@ -169,10 +182,12 @@ pub fn Machine.new(
 ) -> Machine {
   proved require cores >= 1, period >= 1, slice >= 1, cores * period <= max_time
   proved require accounts.size >= 1,
-    accounts.all(account => account.used == 0 and account.allowance == 0)
+    accounts.all(account => account.used == 0 and account.allowance == 0),
+    accounts.all(account => account.steal == 0 and account.debt == 0)
 
   claim result.period == period and result.slice == slice and result.period_end == 0
   claim result.cores.size == cores and result.accounts == old accounts
+  claim result.policy == policy and result.mark.time == 0
 
   Machine { period, slice, policy, accounts, cores: List.filled(cores, Core {}) }
 }
@@ -189,10 +204,19 @@ pub fn Machine.begin_period(edit self) {
   // Each vCPU may use all that its cap allows, and its wait carries on.
   claim every i, account in @accounts {
     account.used == 0
+      and account.steal == 0
       and account.ready_at == old @accounts[i].ready_at
       and account.is_parked == old @accounts[i].is_parked
       and (account.allowance == @period
         or not fits_cap(account.allowance + 1, account.cap, @period))
+  }
+
+  // Under fair, each vCPU owes what it had above the last period's mark.
+  claim @mark.time == 0
+  claim every i, before in old @accounts {
+    if @policy is :fair {
+      levels.is_debt(@accounts[i].debt, before.debt + before.used, before.weight, old @mark)
+    }
   }
 
   shares = credits.split(@accounts.map(account => account.stake()), @cores.size * @period)
@@ -231,7 +255,7 @@ pub fn Machine.next_turn(self) -> Turn? {
 pub spec fn Machine.is_next(self, turn: Turn) -> Bool {
   @allows(turn)
     and nothing_can_run_before(turn.start, @accounts, @cores)
-    and @has_most_credit(turn)
+    and (if @policy is :fair { @has_lowest_level(turn) } else { @has_most_credit(turn) })
     and @is_full_length(turn)
     and every core in 0..turn.core { @cores[core].free_at > turn.start }
 }
@@ -253,8 +277,8 @@ pub spec fn nothing_can_run_before(time: Int, accounts: [Account], cores: [Core]
   }
 }
 
-// A turn goes to the ready vCPU with the most credit left, or the earliest declared of those that
-// tie.
+// Under credit, a turn goes to the ready vCPU with the most credit left, or the earliest declared
+// of those that tie.
 spec fn Machine.has_most_credit(self, turn: Turn) -> Bool {
   chosen = @accounts.get(turn.vcpu) else return false
   every i, other in @accounts {
@@ -264,14 +288,24 @@ spec fn Machine.has_most_credit(self, turn: Turn) -> Bool {
   }
 }
 
-// A turn is a whole slice, unless it stops where the credit, the cap or the period runs out. It
-// never runs on past the end of the credit.
+// Under fair, it goes to the one with the lowest level, or the earliest declared of those that tie.
+spec fn Machine.has_lowest_level(self, turn: Turn) -> Bool {
+  chosen = @accounts.get(turn.vcpu) else return false
+  every i, other in @accounts {
+    if not other.is_parked and other.used < other.allowance and other.ready_at <= turn.start {
+      is_ahead(chosen, other, i < turn.vcpu)
+    }
+  }
+}
+
+// A turn is a whole slice, unless it stops where the cap or the period runs out. Under the credit
+// policy it stops at the end of the credit too, and never runs on past it.
 spec fn Machine.is_full_length(self, turn: Turn) -> Bool {
   account = @accounts.get(turn.vcpu) else return false
   used_after = account.used + turn.length
-  not (account.used < account.credit < used_after)
+  not (@policy is :credit and account.used < account.credit < used_after)
     and (turn.length == @slice
-      or used_after == account.credit
+      or (@policy is :credit and used_after == account.credit)
       or used_after == account.allowance
       or turn.start + turn.length == @period_end)
 }
@@ -316,6 +350,8 @@ pub spec fn Machine.has_charged(self, before: Machine, turn: Turn, used: Int, wa
   ready_at = if used + wait == 0 { @period_end } else { turn.start + used + wait }
   @has_settings_of(before)
     and 0 <= used <= turn.length
+    and @has_marked(before, turn)
+    and @has_added_steal(before, turn, used + wait > 0)
     and @history == before.history + [Turn { ..turn, length: used }]
     and (every i, account in @accounts {
       account.used == before.accounts[i].used + (if i == turn.vcpu { used } else { 0 })
@@ -326,15 +362,58 @@ pub spec fn Machine.has_charged(self, before: Machine, turn: Turn, used: Int, wa
     }
 }
 
+// Whether the mark is the higher of what it was and the level at which the turn began.
+spec fn Machine.has_marked(self, before: Machine, turn: Turn) -> Bool {
+  chosen = before.accounts.get(turn.vcpu) else return false
+  time = chosen.debt + chosen.used
+  if time * before.mark.weight > before.mark.time * chosen.weight {
+    @mark.time == time and @mark.weight == chosen.weight
+  } else {
+    @mark == before.mark
+  }
+}
+
+// Whether the only new steal is this period's part of the wait for the turn, if that counts.
+spec fn Machine.has_added_steal(self, before: Machine, turn: Turn, counts: Bool) -> Bool {
+  @accounts.size == before.accounts.size and every i, account in before.accounts {
+    @accounts[i].steal
+      == account.steal
+        + if i == turn.vcpu and counts {
+          turn.start - max(account.ready_at, @period_end - @period)
+        } else {
+          0
+        }
+  }
+}
+
 // Records a turn that gave no time to charge, as when its action failed, and parks its vCPU.
 pub fn Machine.forfeit(edit self, turn: Turn) {
   proved require @is_next(turn)
+
+  claim @has_forfeited(old self, turn)
+  claim every i, account in @accounts {
+    account.is_parked == (i == turn.vcpu or old @accounts[i].is_parked)
+  }
 
   edit account = @accounts[turn.vcpu]
   @mark = levels.higher(@mark, account.level())
   account.steal += account.time_ready(@period_end - @period, turn.start)
   account.ready_at = turn.start
   account.is_parked = true
+}
+
+// Whether this is `before`, after a turn that counts for the mark and for steal, and cost nothing.
+pub spec fn Machine.has_forfeited(self, before: Machine, turn: Turn) -> Bool {
+  @has_settings_of(before)
+    and @has_marked(before, turn)
+    and @has_added_steal(before, turn, true)
+    and @history == before.history
+    and @cores == before.cores
+    and every i, account in @accounts {
+      account.used == before.accounts[i].used
+        and account.ready_at
+          == if i == turn.vcpu { turn.start } else { before.accounts[i].ready_at }
+    }
 }
 
 // Takes a vCPU out of the run. It gets no more turns, and no credits after this period's.
@@ -345,7 +424,7 @@ pub fn Machine.park(edit self, vcpu: Size) {
     account == Account { ..old @accounts[i], is_parked: i == vcpu or old @accounts[i].is_parked }
   }
 
-  claim @cores == old @cores and @history == old @history
+  claim @cores == old @cores and @history == old @history and @mark == old @mark
 
   @accounts[vcpu].is_parked = true
 }
@@ -356,8 +435,21 @@ pub fn Machine.is_all_parked(self) -> Bool { @accounts.all(account => account.is
 pub fn Machine.steal(self, vcpu: Size) -> Micros {
   proved require vcpu < @accounts.size, @is_period_over()
 
+  claim result == @steal_at_end(@accounts[vcpu])
+  claim @accounts[vcpu].used + result <= @period
+
   account = @accounts[vcpu]
   account.steal + account.time_ready(@period_end - @period, @period_end)
+}
+
+// The stretch that a period's end cuts always counts, if the vCPU could have run.
+pub spec fn Machine.steal_at_end(self, account: Account) -> Int {
+  account.steal
+    + if not account.is_parked and account.used < account.allowance {
+      min(max(@period_end - account.ready_at, 0), @period)
+    } else {
+      0
+    }
 }
 
 // When the first vCPU is ready to run, or the period's end if none will be before that.
@@ -406,15 +498,42 @@ fn Machine.richest_ready_vcpu(self, now: Int) -> Size? {
 }
 
 fn Machine.lowest_ready_vcpu(self, now: Int) -> Size? {
+  claim if result is some(vcpu) { vcpu < @accounts.size and @accounts[vcpu].is_ready(now) }
+
+  claim every i, account in @accounts {
+    if account.is_ready(now) {
+      result is some(vcpu) and is_ahead(@accounts[vcpu], account, i < vcpu)
+    }
+  }
+
   var lowest: Size? = none, least = levels.lowest
   for i, account in @accounts {
+    invariant if lowest is some(vcpu) { vcpu < i and least == @accounts[vcpu].level() }
+    invariant every j in 0..i {
+      if @accounts[j].is_ready(now) {
+        lowest is some(vcpu) and is_ahead(@accounts[vcpu], @accounts[j], j < vcpu)
+      }
+    }
+
     if account.is_ready(now) and (lowest is none or account.level().is_below(least)) {
+      prove every j in 0..i {
+        if @accounts[j].is_ready(now) { is_ahead(account, @accounts[j], true) }
+      } by {
+        levels.stays_below(account.level(), least, @accounts[j].level())
+      }
+
       lowest = i
       least = account.level()
     }
   }
 
   lowest
+}
+
+// Whether `chosen` has a lower level than `other`, or the same one if `other` isn't declared first.
+spec fn is_ahead(chosen: Account, other: Account, is_other_first: Bool) -> Bool {
+  (chosen.debt + chosen.used) * other.weight + (if is_other_first { 1 } else { 0 })
+    <= (other.debt + other.used) * chosen.weight
 }
 
 fn Account.stake(self) -> credits.Stake {
@@ -426,7 +545,9 @@ fn Account.is_ready(self, now: Int) -> Bool { @may_run() and @ready_at <= now }
 fn Account.may_run(self) -> Bool { not @is_parked and @used < @allowance }
 
 // How long it has been ready by `now`, since its last turn and within this period.
-fn Account.time_ready(self, period_start: Int, now: Int) -> Int {
+fn Account.time_ready(self, period_start: Int, now: Micros) -> Int {
+  proved require -max_time <= period_start <= now
+
   if @is_ready(now) { now - max(@ready_at, period_start) } else { 0 }
 }
 

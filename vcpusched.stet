@@ -145,7 +145,8 @@ spec fn is_parked_before(period: Int, row: VcpuReport) -> Bool {
   row.parking is some(parking) and parking.period < period
 }
 
-// No vCPU uses more of a period than one core has, or any of a period after it's parked.
+// A vCPU's used time and steal add up to no more than the period, and to nothing in a period after
+// it's parked.
 pub spec fn uses_only_real_time(report: Report) -> Bool {
   every number, usage in report.periods {
     is_possible_usage(usage, stakes_in(number, report.vcpus), report.period.micros())
@@ -156,7 +157,9 @@ spec fn is_possible_usage(usage: [Usage], stakes: [credits.Stake], period: Int) 
   opaque
 
   usage.size == stakes.size and every i, each in usage {
-    0 <= each.used.micros() <= if stakes[i] == 0 { 0 } else { period }
+    each.used >= 0s
+      and each.steal >= 0s
+      and each.used.micros() + each.steal.micros() <= if stakes[i] == 0 { 0 } else { period }
   }
 }
 
@@ -209,6 +212,7 @@ spec fn is_set_up_for(state: Machine, host: Host, vcpus: [Vcpu]) -> Bool {
   state.cores.size == host.cores
     and state.period == host.period.micros()
     and state.slice == host.slice.micros()
+    and state.policy == host.policy
     and state.accounts.size == vcpus.size
     and every i, account in state.accounts {
       account.weight == vcpus[i].weight and account.cap == vcpus[i].cap
@@ -262,6 +266,7 @@ fn run_vcpus(host: Host, periods: Count, vcpus: [Vcpu]) -> Report fails RunError
   if vcpus.is_empty() { fail :no_vcpus }
   period = host.period.micros()
   if host.cores > max_time / period / periods { fail :too_long }
+  prove host.cores * periods * period <= max_time
 
   accounts = vcpus.map(vcpu => Account { weight: vcpu.weight, cap: vcpu.cap })
   var state = Machine.new(host.cores, period, host.slice.micros(), accounts, host.policy)
@@ -273,6 +278,7 @@ fn run_periods(edit state: Machine, host: Host, periods: Count, vcpus: [Vcpu]) -
   proved require is_set_up_for(state, host, vcpus), periods * state.period <= max_time
   proved require state.period_end == 0, state.is_period_over()
   proved require state.accounts.all(account => not account.is_parked and account.ready_at == 0)
+  proved require state.mark.time == 0, state.accounts.all(account => account.debt == 0)
 
   claim if succeeds {
     lists_vcpus(result.vcpus, vcpus) and is_sound(result, host, periods)
@@ -343,7 +349,7 @@ fn run_period(edit state: Machine, edit rows: [VcpuReport], vcpus: [Vcpu], numbe
   claim succeeds or stop_if_canceled failed _
 
   claim every i, account in state.accounts {
-    account.used == 0 or not old state.accounts[i].is_parked
+    account.used + account.steal == 0 or not old state.accounts[i].is_parked
   }
 
   claim continues_from(old state.period_end, old state.history, state.history)
@@ -363,7 +369,9 @@ fn run_period(edit state: Machine, edit rows: [VcpuReport], vcpus: [Vcpu], numbe
 
     // A parked vCPU gets no turn, so it uses nothing.
     invariant every i, before in old state.accounts {
-      if before.is_parked { state.accounts[i].is_parked and state.accounts[i].used == 0 }
+      if before.is_parked {
+        state.accounts[i].is_parked and state.accounts[i].used + state.accounts[i].steal == 0
+      }
     }
 
     // Nor is its parking written over. Without these two steps, the search is long.
@@ -390,6 +398,8 @@ fn period_usage(state: Machine) -> List<Usage> {
   claim is_sound_period(result, state.caps(), state.cores.size, state.period)
   claim credits_in(result) == state.credit_list()
   claim every i, each in result { each.used.micros() == state.accounts[i].used }
+  claim every i, each in result { each.steal.micros() == state.steal_at_end(state.accounts[i]) }
+  claim every each in result { each.used.micros() + each.steal.micros() <= state.period }
   claim is_usage_between(result, state.period_end - state.period, state.period_end, state.history)
 
   List.filled_by(state.accounts.size, vcpu => Usage {
@@ -406,7 +416,9 @@ fn run_turn(edit state: Machine, vcpus: [Vcpu], turn: Turn, period: Size) -> Cau
   claim state.has_settings_of(old state) and state.period_end == old state.period_end
   claim state.credit_list() == (old state).credit_list()
   claim every i, account in state.accounts {
-    i == turn.vcpu or account.used == old state.accounts[i].used
+    i == turn.vcpu
+      or (account.used == old state.accounts[i].used
+        and account.steal == old state.accounts[i].steal)
   }
 
   claim state.time_to_go() < (old state).time_to_go()
@@ -427,7 +439,7 @@ fn run_turn(edit state: Machine, vcpus: [Vcpu], turn: Turn, period: Size) -> Cau
   }
 
   claim every call_action(_, _, _) failed fault {
-    result == :failed(fault.reason) and state.history == old state.history
+    result == :failed(fault.reason) and state.has_forfeited(old state, turn)
   }
 
   claim every call_action(_, _, _) returned outcome {
@@ -435,7 +447,7 @@ fn run_turn(edit state: Machine, vcpus: [Vcpu], turn: Turn, period: Size) -> Cau
     spec wait = outcome.wait.micros()
     if used < 0 or wait < 0 {
       result == :negative_time(min(outcome.used, outcome.wait))
-        and state.history == old state.history
+        and state.has_forfeited(old state, turn)
     } else if used > turn.length {
       result == :overran(outcome.used) and state.has_charged(old state, turn, turn.length, 0)
     } else {
