@@ -122,6 +122,15 @@ pub type Machine {
       and turn.start + turn.length <= @cores[turn.core].free_at
   }
 
+  // For as long as a vCPU has been ready, each core has had work, up to when it's next free.
+  claim every account in @accounts {
+    every i, core in @cores {
+      if not account.is_parked and account.used < account.allowance {
+        is_busy(@history, i, max(account.ready_at, @period_end - @period), core.free_at)
+      }
+    }
+  }
+
 // How long a vCPU ran in the turns that start from `from` and before `to`.
 pub spec fn vcpu_time(turns: [Turn], vcpu: Int, from: Int, to: Int) -> Int {
   turns.sum(turn => if turn.vcpu == vcpu and from <= turn.start < to { turn.length } else { 0 })
@@ -129,6 +138,20 @@ pub spec fn vcpu_time(turns: [Turn], vcpu: Int, from: Int, to: Int) -> Int {
 
 pub spec fn core_time(turns: [Turn], core: Int) -> Int {
   turns.sum(turn => if turn.core == core { turn.length } else { 0 })
+}
+
+// Whether a core has a vCPU on it in every microsecond from `from` until `to`.
+pub spec fn is_busy(turns: [Turn], core: Int, from: Int, to: Int) -> Bool {
+  every time in from..to {
+    any turn in turns {
+      turn.core == core and turn.start <= time < turn.start + turn.length
+    }
+  }
+}
+
+// No core was idle in the `length` before `end`.
+pub spec fn Machine.was_full(self, length: Int, end: Int) -> Bool {
+  every core in 0..@cores.size { is_busy(@history, core, end - length, end) }
 }
 
 pub spec fn Machine.has_settings_of(self, other: Machine) -> Bool {
@@ -327,6 +350,7 @@ pub fn Machine.charge(edit self, turn: Turn, used: Micros, wait: Micros) {
   proved require @is_next(turn), used <= turn.length
 
   claim @has_charged(old self, turn, used, wait)
+  claim (old self).was_full(@accounts[turn.vcpu].steal - old @accounts[turn.vcpu].steal, turn.start)
 
   end = turn.start + used
   edit account = @accounts[turn.vcpu]
@@ -391,6 +415,7 @@ pub fn Machine.forfeit(edit self, turn: Turn) {
   proved require @is_next(turn)
 
   claim @has_forfeited(old self, turn)
+  claim (old self).was_full(@accounts[turn.vcpu].steal - old @accounts[turn.vcpu].steal, turn.start)
   claim every i, account in @accounts {
     account.is_parked == (i == turn.vcpu or old @accounts[i].is_parked)
   }
@@ -437,6 +462,7 @@ pub fn Machine.steal(self, vcpu: Size) -> Micros {
 
   claim result == @steal_at_end(@accounts[vcpu])
   claim @accounts[vcpu].used + result <= @period
+  claim @was_full(result - @accounts[vcpu].steal, @period_end)
 
   account = @accounts[vcpu]
   account.steal + account.time_ready(@period_end - @period, @period_end)

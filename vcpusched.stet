@@ -236,6 +236,11 @@ spec fn reports_causes(rows: [VcpuReport]) -> Bool {
   }
 }
 
+spec fn reports_usage(periods: [List<Usage>]) -> Bool {
+  periods.size == period_usage.calls.size
+    and every p, call in period_usage.calls { call.result == periods[p] }
+}
+
 spec fn keeps_parkings(before: [VcpuReport], rows: [VcpuReport]) -> Bool {
   rows.size == before.size
     and every i, row in before { row.parking is none or rows[i].parking == row.parking }
@@ -286,6 +291,9 @@ fn run_periods(edit state: Machine, host: Host, periods: Count, vcpus: [Vcpu]) -
 
   claim if succeeds { adds_up(result, state.history) }
 
+  // Each period's figures, with its steal, are reported as the scheduler left them.
+  claim if succeeds { reports_usage(result.periods) }
+
   // The report shows every parking as it happened, and no others.
   claim if succeeds { reports_parkings(result.vcpus, state, result.periods.size) }
   claim if succeeds { reports_causes(result.vcpus) }
@@ -302,6 +310,7 @@ fn run_periods(edit state: Machine, host: Host, periods: Count, vcpus: [Vcpu]) -
     invariant state.is_period_over() and reports_parkings(rows, state, number)
     invariant is_set_up_for(state, host, vcpus) and lists_vcpus(rows, vcpus)
     invariant reports_causes(rows)
+    invariant reports_usage(usage)
 
     // What was reported of earlier periods stays true as vCPUs are parked and turns are charged.
     invariant every p, earlier in usage {
