@@ -284,6 +284,7 @@ fn run_periods(edit state: Machine, host: Host, periods: Count, vcpus: [Vcpu]) -
   proved require state.period_end == 0, state.is_period_over()
   proved require state.accounts.all(account => not account.is_parked and account.ready_at == 0)
   proved require state.mark.time == 0, state.accounts.all(account => account.debt == 0)
+  proved require state.rested.is_empty()
 
   claim if succeeds {
     lists_vcpus(result.vcpus, vcpus) and is_sound(result, host, periods)

@@ -1,0 +1,132 @@
+// Why the fair policy keeps to the weights on one core.
+//
+// A vCPU's total time is its debt and used time, plus what the ends of periods have written off.
+// A vCPU that's always ready is never below the mark, so all of the mark is written off for it. No
+// other vCPU has more written off for its weight, apart from a microsecond of rounding each period.
+
+part of machine
+
+// A vCPU's total time, and its level.
+spec data Standing { total: Int, time: Int, weight: Int }
+
+spec fn Machine.standing(self, vcpu: Int) -> Standing {
+  account = @accounts.get(vcpu) else return Standing { total: 0, time: 0, weight: 1 }
+  Standing {
+    total: total_time(@history, vcpu),
+    time: account.debt + account.used,
+    weight: account.weight,
+  }
+}
+
+// `a` is within its lead over `b`, and so is what has been written off for it.
+spec fn keeps_pace(a: Standing, b: Standing, slice: Int, periods: Int) -> Bool {
+  opaque
+
+  (a.total - slice - periods) * b.weight <= b.total * a.weight
+    and (a.total - a.time - periods) * b.weight <= (b.total - b.time) * a.weight
+}
+
+spec fn is_under(mark: Level, b: Standing) -> Bool { mark.time * b.weight <= b.time * mark.weight }
+
+spec fn Standing.after(self, used: Int) -> Standing {
+  Standing { total: @total + used, time: @time + used, weight: @weight }
+}
+
+proof fn pace_after_turn(
+  a: Standing,
+  b: Standing,
+  a_used: Int,
+  b_used: Int,
+  slice: Int,
+  periods: Int,
+) {
+  require keeps_pace(a, b, slice, periods), a.weight >= 1, b.weight >= 1
+  require 0 <= a_used <= slice, b_used >= 0, a_used == 0 or a.time * b.weight <= b.time * a.weight
+
+  claim keeps_pace(a.after(a_used), b.after(b_used), slice, periods)
+}
+
+proof fn pace_after_period(
+  a: Standing,
+  b: Standing,
+  a_debt: Int,
+  b_debt: Int,
+  mark: Level,
+  slice: Int,
+  periods: Int,
+) {
+  require keeps_pace(a, b, slice, periods), a.weight >= 1, b.weight >= 1, is_under(mark, b)
+  require levels.is_debt(a_debt, a.time, a.weight, mark),
+    levels.is_debt(b_debt, b.time, b.weight, mark)
+
+  claim keeps_pace(
+    Standing { ..a, time: a_debt },
+    Standing { ..b, time: b_debt },
+    slice,
+    periods + 1,
+  )
+
+  prove (a.time - a_debt - 1) * mark.weight * b.weight <= mark.time * a.weight * b.weight
+  prove mark.time * b.weight * a.weight <= (b.time - b_debt) * mark.weight * a.weight
+  prove (a.time - a_debt - 1) * b.weight <= (b.time - b_debt) * a.weight
+}
+
+proof fn turn_keeps_pace(state: Machine, turn: Turn, used: Micros) {
+  require state.is_next(turn), used <= turn.length
+
+  claim every i in 0..state.accounts.size {
+    every j in 0..state.accounts.size {
+      if state.is_owed_its_share(j) {
+        keeps_pace(
+          state.standing(i).after(if i == turn.vcpu { used } else { 0 }),
+          state.standing(j).after(if j == turn.vcpu { used } else { 0 }),
+          state.slice,
+          state.periods_begun,
+        )
+      }
+    }
+  } by {
+    prove state.accounts[j].is_ready(turn.start)
+    prove is_ahead(state.accounts[turn.vcpu], state.accounts[j], j < turn.vcpu)
+    pace_after_turn(
+      state.standing(i),
+      state.standing(j),
+      if i == turn.vcpu { used } else { 0 },
+      if j == turn.vcpu { used } else { 0 },
+      state.slice,
+      state.periods_begun,
+    )
+  }
+}
+
+proof fn period_keeps_pace(state: Machine, settled: [Account]) {
+  require settled.size == state.accounts.size
+  require every i, before in state.accounts {
+    if state.policy is :fair {
+      levels.is_debt(settled[i].debt, before.debt + before.used, before.weight, state.mark)
+    }
+  }
+
+  claim every i in 0..state.accounts.size {
+    every j in 0..state.accounts.size {
+      if state.is_owed_its_share(j) {
+        keeps_pace(
+          Standing { ..state.standing(i), time: settled[i].debt },
+          Standing { ..state.standing(j), time: settled[j].debt },
+          state.slice,
+          state.periods_begun + 1,
+        )
+      }
+    }
+  } by {
+    pace_after_period(
+      state.standing(i),
+      state.standing(j),
+      settled[i].debt,
+      settled[j].debt,
+      state.mark,
+      state.slice,
+      state.periods_begun,
+    )
+  }
+}
