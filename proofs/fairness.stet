@@ -26,7 +26,11 @@ spec fn keeps_pace(a: Standing, b: Standing, slice: Int, periods: Int) -> Bool {
     and (a.total - a.time - periods) * b.weight <= (b.total - b.time) * a.weight
 }
 
-spec fn is_under(mark: Level, b: Standing) -> Bool { mark.time * b.weight <= b.time * mark.weight }
+spec fn is_under(mark: Level, b: Standing) -> Bool {
+  opaque
+
+  mark.time * b.weight <= b.time * mark.weight
+}
 
 spec fn Standing.after(self, used: Int) -> Standing {
   Standing { total: @total + used, time: @time + used, weight: @weight }
@@ -96,6 +100,24 @@ proof fn turn_keeps_pace(state: Machine, turn: Turn, used: Micros) {
       state.slice,
       state.periods_begun,
     )
+  }
+}
+
+// A turn begins at the lowest level, so the mark stays under each vCPU that's always ready.
+proof fn turn_keeps_mark_low(state: Machine, turn: Turn, used: Micros) {
+  require state.is_next(turn)
+
+  claim every j in 0..state.accounts.size {
+    if state.is_owed_its_share(j) {
+      is_under(
+        levels.higher(state.mark, state.accounts[turn.vcpu].level()),
+        state.standing(j).after(if j == turn.vcpu { used } else { 0 }),
+      )
+    }
+  } by {
+    prove state.accounts[j].is_ready(turn.start)
+    prove is_under(state.accounts[turn.vcpu].level(), state.standing(j))
+    prove is_under(levels.higher(state.mark, state.accounts[turn.vcpu].level()), state.standing(j))
   }
 }
 
