@@ -1,6 +1,6 @@
 # vcpusched
 
-A Stet package for trying out a scheduling policy before you deploy it. You declare a host's cores and its virtual CPUs, each with a weight, an optional cap and a work action. It runs the actions on simulated cores by weighted credits, and reports what each vCPU used.
+A Stet package for trying out a scheduling policy before you deploy it. You declare a host's cores and its virtual CPUs, each with a weight, an optional cap and a work action. It runs the actions on simulated cores under the policy that you choose, and reports what each vCPU used and how long it was kept waiting.
 
 Add it to a program with `stet add DIR local/vcpusched`, where DIR is this folder, and write `may use tasks`, indented, below its entry in your package.stet.
 
@@ -41,7 +41,10 @@ demo/main.stet has guests that queue for one simulated disk. Run it with `stet r
 ## How it schedules
 - `run(host, periods, declare)` simulates that many accounting periods. A period is 30 ms and a slice at most 1 ms, unless the `Host` sets `period` or `slice`.
 - Each period's core time is handed out as credits by weight. `split(weights, total)` gives that split by itself.
-- A free core runs the ready vCPU with the most credit left. A slice is cut short where the vCPU's credit, its cap or the period runs out. Time that nobody with credit wants goes to those without, up to their caps.
+- The host's `policy` says who gets a free core. Ties go to the earliest declared, and all the other rules are the same under both.
+  - `:credit` is the default. It runs the ready vCPU with the most credit left. A slice is cut short where the vCPU's credit, its cap or the period runs out. Time that nobody with credit wants goes to those without, up to their caps.
+  - `:fair`, as in `Host { cores: 2, policy: :fair }`, runs the ready vCPU with the lowest *level*. That's its debt plus the time that it has used in this period, divided by its weight. Only its cap or the period's end cuts a slice short. Credits are reported, but decide nothing.
+- Under fair, debts start at 0. A period's *mark* is the highest level at which any of its slices began. When the period ends, each vCPU's debt becomes its debt plus its used time, less the mark times its weight, rounded down and never below 0. So nobody saves up by being idle, waiting or capped.
 - A cap is a fraction of one period, such as `Cap.percent(25)` or `Cap { numerator: 1, denominator: 3 }`.
 - An action returns the time that it `used`, and how long it then has to `wait` off its core. If both are 0, it's idle for the rest of the period.
 - An action may use your ports and wait on them. Only what it reports counts as simulated time. Keep any state that it needs behind a port, as the demo does.
@@ -49,30 +52,52 @@ demo/main.stet has guests that queue for one simulated disk. Run it with `stet r
 - A panic in an action isn't caught, so it ends the run with no report. To have it park just that vCPU, have the action call `tasks.isolated(() => work(slice)) catch stop { fail Fault { reason: "{stop}" } }`.
 - A run fails if it has no vCPUs, has over 36,000 years of core time, or is canceled.
 
-A `Report` has the figures as data, such as `periods[p][v].used`, `total(v)` and `vcpus[v].parking`, and as text in `vcpu_table()`, `period_table(v)` and `core_table()`.
+A `Report` has the figures as data, such as `periods[p][v].used`, `total(v).steal` and `vcpus[v].parking`, and as text in `vcpu_table()`, `period_table(v)` and `core_table()`.
 
-Choosing each slice looks at every vCPU and core. One simulated minute of 256 vCPUs on 64 cores takes about 4 s, and one simulated second of 2,048 on 256 takes about 2 s. A host twice that size takes four times as long.
+*Steal* is how long a vCPU was ready but had no core, so it leaves out time spent running, waiting, idle, parked or at its cap. A stretch of it doesn't count if it ends in a slice that the action answers as idle. But the part before a period's end always counts, so an idle guest that isn't asked in a period shows steal for it.
 
-### Where use differs from weight
+Choosing each slice looks at every vCPU and core. One simulated minute of 256 vCPUs on 64 cores takes about 5 s, and one simulated second of 2,048 on 256 takes about 2 s. Fair takes about a third longer. A host twice that size takes four times as long.
+
+## Comparing the policies
+Here two busy guests and an idle one share one core for 100 periods.
+
+| Guest | Weight | Load under credit | Steal under credit | Load under fair | Steal under fair |
+|-|-:|-:|-:|-:|-:|
+| busy | 1 | 44.5% | 1,662.5 ms | 25.0% | 2,250 ms |
+| busy | 3 | 55.4% | 1,337.5 ms | 75.0% | 750 ms |
+| idle | 12 | 0.0% | 0 | 0.0% | 0 |
+
+Credit shares the idle guest's time equally, and fair shares it by weight.
+
+### Where credit departs from the weights
 Weights decide the credits exactly, but a busy vCPU isn't sure to get the time that it has credit for. Nothing carries over, so any shortfall comes again in every period.
 - Long slices favor the earliest declared. With `slice: 30ms`, three equal vCPUs on two cores use 30, 20 and 10 ms of each period. With 1 ms slices, each uses 20.
 - A vCPU with little credit waits until the others have less, and then the period may be nearly over. On 16 cores, beside 16 vCPUs of weight 256, one of weight 8 has 935 us of credit and uses 59. With `slice: 100us` it uses 900.
 - Credit that one vCPU can't use is shared equally among the others. On two cores, weights of 1,000, 100 and 1 use 30, 18 and 12 ms.
 
+### Where fair departs from the weights
+On one core, busy vCPUs with no cap keep to their weights over a run, to within the bound that's proved below. A single period can be uneven. On several cores there's no such bound.
+- A vCPU can't use more than one core, however heavy it is. On two cores, weights of 10, 3 and 1 get 100%, 75% and 25% of a core, so only the last two are in proportion.
+- While there's a core for each ready vCPU, weights make no difference. Alone on two cores, weights of 1 and 3 both get 100%.
+- That time isn't paid back later, since a light vCPU that runs on a spare core raises the mark, which writes off its debt. On two cores, beside two guests of weight 12 that are capped at 50%, weights of 1 and 3 get 43.3% and 56.6%, and not 25% and 75%. The capped ones finish early in each period, and leave them a core each.
+
 ## What's proved
-These hold for any host and any vCPUs, whatever times their actions report and whenever they fail. They're about runs that return, except for the limit on slices.
+These hold for any host, either policy and any vCPUs, whatever times their actions report and whenever they fail. They're about runs that return, except for the limit on slices.
 
 Of the report:
 - It lists the vCPUs with the names, weights and caps that were declared.
-- In every period, a capped vCPU's used time is at most its cap's fraction of the period, rounded down. No vCPU uses more than the period, or any of a period after the one in which it's parked.
+- In every period, a capped vCPU's used time is at most its cap's fraction of the period, rounded down. A vCPU's used time and steal add up to no more than the period, and it has neither in a period after the one in which it's parked.
 - In every period, the credits add up to exactly the cores' time. They're split by the declared weights among the vCPUs that weren't parked in an earlier period. Each share is within one microsecond of its exact proportion, and remainders go to the earliest. The same goes for `split`.
 - A vCPU's used time in a period is the sum of the slices that it was charged for in it, and a core's busy time is the sum of those charged on it.
+- A vCPU's steal in a period is the time that it was ready before each of its slices there, except those answered as idle, and before the period's end. Every core was busy for all of that time.
 - It has as many periods as were asked for, or fewer only if every vCPU is parked.
 
 Of the schedule:
 - In the time that's charged, over the whole run, no vCPU is on two cores at once and no core has two vCPUs.
-- Each slice goes to the ready vCPU with the most credit left, on the free core with the lowest number. No core idles while a vCPU is ready, up to the end of each period.
-- A slice is as long as the host's, unless it stops where the vCPU's credit, its cap or the period runs out.
+- Each slice goes to the ready vCPU with the most credit left, or under fair the lowest level, on the free core with the lowest number. No core idles while a vCPU is ready, up to the end of each period.
+- A slice is as long as the host's, unless it stops where the vCPU's cap or the period runs out, or under credit where its credit does.
+- Under fair, the marks and debts follow the rules above exactly, and no weight or time makes them overflow.
+- Under fair on one core, take a vCPU that has no cap, and has never waited, been idle or been parked. No other vCPU's total time is ahead of its proportion to that one's, by weight, by more than one slice, plus one microsecond for each period so far.
 - A period has at most one slice for each vCPU and microsecond, so no answers can keep it calling actions for ever. A run still waits as long as an action does, and it isn't proved that a run ends.
 - For each slice, the chosen vCPU's action is called once, with that slice. Its time and its wait are charged as it reported them.
 - A vCPU is parked exactly when its action fails, or reports a negative time or more than its slice. The final report says when and why, and the vCPU is never chosen again.
@@ -86,14 +111,14 @@ Of the schedule:
   ```stet
   claim if succeeds { vcpusched.is_sound(result, host, periods) }
   ```
-  That covers the caps, the credits and the number of periods, going by the weights and caps that the report lists. The other claims are about the package's private functions, and `stet prove deps` proves them again for the package's own code.
+  That covers the caps, the credits, the limit on used time plus steal, and the number of periods, going by the weights and caps that the report lists. The other claims are about the package's private functions, and `stet prove deps` proves them again for the package's own code.
 
 ## What's only tested
 - That a check for a cancel fails only if there was one, and when a run checks: before each period, even one in which nothing runs, and after each action.
 - `total`, `length` and the tables.
 - Disks that fail, runs that overlap, and an action that contains its own panic.
 
-Whole runs are tested too, which covers the places where the proofs stop. Small ones are compared with a model that steps one microsecond at a time. Ones of a realistic size, with up to 300 vCPUs, weights up to a million and waits up to an hour, are audited slice by slice against the rules. A script runs 2,048 vCPUs on 256 cores.
+Whole runs are tested too, under both policies, which covers the places where the proofs stop. Small ones are compared with a model that steps one microsecond at a time. Ones of a realistic size, with up to 300 vCPUs, weights up to a million and waits up to an hour, are audited slice by slice against the rules. Scripts run 2,048 vCPUs on 256 cores under credit, and a minute of 256 on 64 under each policy.
 
 ## What's checked at run time
 The ranges of weights, caps, counts and times are checked at run time, where you build them, and one that's out of range panics. For a number from outside, use `Weight.of`, `Count.of`, `Length.of` or `Percent.of`, which return none. A `Cap` has no `of`, so check a fraction first: its numerator is from 0 to its denominator, which is at least 1. `split` panics if it has no weights or a negative total, and `total` and `period_table` do if there's no such vCPU.

@@ -33,7 +33,7 @@ fn last_usage(host: Host, weights: [Weight]) -> List<Usage> {
   report.periods[9]
 }
 
-// The next three are the cases that README.md gives under "Where use differs from weight".
+// The next three are the cases that README.md gives under "Where credit departs from the weights".
 test "with long slices, equal vCPUs get the same unequal shares in every period" {
   expect last_usage(Host { cores: 2, slice: 30ms }, [1, 1, 1]).map(usage => usage.used)
     == [30ms, 20ms, 10ms]

@@ -146,3 +146,32 @@ test "the longest run has exact levels at the largest weights" {
   expect slices_of(host, 4, [Int.max_value() - 1, Int.max_value()])
     == [(0, 0s), (1, period), (1, period * 2), (0, period * 3)]
 }
+
+// The rest are the cases that README.md gives under "Comparing the policies".
+test "over a long run beside an idle guest, only fair keeps to the weights" {
+  (host, times) = each((Host { cores: 1 }, (1_337_500, 1_662_500)), (fair, (750_000, 2_250_000)))
+  report = vcpusched.run(host, 100, () => [busy(1), busy(3), idle(12)])
+  expect total_used(report) == [times.0, times.1, 0]
+  expect total_steal(report) == [times.1, times.0, 0]
+}
+
+const two_cores = Host { cores: 2, policy: :fair }
+
+test "what a guest can't use of two cores is shared by weight" {
+  report = vcpusched.run(two_cores, 100, () => [busy(10), busy(3), busy(1)])
+  expect total_used(report) == [3_000_000, 2_250_000, 750_000]
+}
+
+test "guests with a core each get the same, whatever their weights" {
+  expect total_used(vcpusched.run(two_cores, 100, () => [busy(1), busy(3)]))
+    == [3_000_000, 3_000_000]
+}
+
+fn half_capped() -> Vcpu {
+  Vcpu { name: "capped", weight: 12, cap: Cap.percent(50), work: compute }
+}
+
+test "time on a core that nobody else wants is never paid back" {
+  report = vcpusched.run(two_cores, 100, () => [busy(1), busy(3), half_capped(), half_capped()])
+  expect total_used(report) == [1_301_000, 1_699_000, 1_500_000, 1_500_000]
+}
