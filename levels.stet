@@ -15,10 +15,6 @@ pub fn Level.is_below(self, other: Level) -> Bool {
   i128(@time) * other.weight < i128(other.time) * @weight
 }
 
-pub proof fn stays_below(a: Level, b: Level, c: Level) {
-  claim if a.is_below(b) and not c.is_below(b) { a.is_below(c) }
-}
-
 pub fn higher(a: Level, b: Level) -> Level {
   if a.is_below(b) { b } else { a }
 }

@@ -606,10 +606,9 @@ fn Machine.lowest_ready_vcpu(self, now: Int) -> Size? {
     }
 
     if account.is_ready(now) and (lowest is none or account.level().is_below(least)) {
+      // It's below the lowest so far, and so below all the earlier ones.
       prove every j in 0..i {
         if @accounts[j].is_ready(now) { is_ahead(account, @accounts[j], true) }
-      } by {
-        levels.stays_below(account.level(), least, @accounts[j].level())
       }
 
       lowest = i

@@ -310,14 +310,16 @@ fn run_periods(edit state: Machine, host: Host, periods: Count, vcpus: [Vcpu]) -
     invariant state.period_end == number * period and usage.size == number
     invariant state.is_period_over() and reports_parkings(rows, state, number)
     invariant is_set_up_for(state, host, vcpus) and lists_vcpus(rows, vcpus)
-    invariant reports_causes(rows)
-    invariant reports_usage(usage)
+
+    // Without this step and those below, the search is long and unsteady.
+    invariant reports_causes(rows) and reports_usage(usage)
 
     // What was reported of earlier periods stays true as vCPUs are parked and turns are charged.
     invariant every p, earlier in usage {
       credits.is_split(credits_in(earlier), stakes_in(p, rows), host.cores * period)
     }
 
+    // So do the limits on each period's figures.
     invariant every p, earlier in usage { is_possible_usage(earlier, stakes_in(p, rows), period) }
     invariant every earlier in usage { is_sound_period(earlier, caps, host.cores, period) }
     invariant every p, earlier in usage {

@@ -70,8 +70,8 @@ proof fn pace_after_period(
     periods + 1,
   )
 
-  prove (a.time - a_debt - 1) * mark.weight * b.weight <= mark.time * a.weight * b.weight
-  prove mark.time * b.weight * a.weight <= (b.time - b_debt) * mark.weight * a.weight
+  // For its weight, `a` has at most the mark and a microsecond written off, and `b` at least the
+  // mark.
   prove (a.time - a_debt - 1) * b.weight <= (b.time - b_debt) * a.weight
 }
 
@@ -90,7 +90,6 @@ proof fn turn_keeps_pace(state: Machine, turn: Turn, used: Micros) {
       }
     }
   } by {
-    prove state.accounts[j].is_ready(turn.start)
     prove is_ahead(state.accounts[turn.vcpu], state.accounts[j], j < turn.vcpu)
     pace_after_turn(
       state.standing(i),
@@ -115,9 +114,7 @@ proof fn turn_keeps_mark_low(state: Machine, turn: Turn, used: Micros) {
       )
     }
   } by {
-    prove state.accounts[j].is_ready(turn.start)
     prove is_under(state.accounts[turn.vcpu].level(), state.standing(j))
-    prove is_under(levels.higher(state.mark, state.accounts[turn.vcpu].level()), state.standing(j))
   }
 }
 
