@@ -1,7 +1,9 @@
 # Notes
 
 ## Open questions
-None.
+1. **What should a vCPU be offered when its cap has less left than the host's shortest slice?** "Let a host set a shortest slice" allows a shorter slice only at the period's end, and doesn't mention caps. But offering the shortest would break the cap (rule 1), and offering nothing would idle a core while the vCPU is ready (rule 5). Those rules outrank the ticket, so it's offered just what its cap has left, and rule 9 has that exception.
+   - The other choice is to count such a vCPU as at its cap. That would remove those short slices too, but it would lose the end of its cap in every period, and a vCPU whose whole cap is below the shortest slice would hardly ever run.
+   - As it stands, the setting changes nothing under fair, where only a cap or the period's end cuts a slice short.
 
 ## Rules that must always hold
 These hold under either policy, unless they name one.
@@ -13,10 +15,14 @@ These hold under either policy, unless they name one.
 6. A vCPU whose action fails is reported and never runs again, and the others carry on.
 7. Under fair on one core, take any two uncapped vCPUs that always use their whole slice and never wait. Neither's total time gets ahead of its proportion to the other's, by weight, by more than one slice, plus one microsecond for each period run.
 8. A vCPU's used time and steal time never add up to more than the period, and no steal is counted while a core is idle.
+9. No slice is offered that's shorter than the host's shortest, unless it runs to the period's end, or is all that the vCPU's cap has left (see the open question).
+10. A host that doesn't set a shortest slice is scheduled and reported as if there were no such setting.
 
 ## Other rules
 - A host's policy is credit unless it chooses fair. Credits are handed out and reported under both.
 - Under credit, nothing carries over from one period to the next, and spare time is shared equally.
+- A host's shortest slice is from 1 us, which is the default, up to its slice. Building a host with any other panics.
+- Where a vCPU's credit would cut its slice to less than the shortest, it's offered exactly the shortest, unless its cap or the period runs out sooner. It may then use more than its credit. An action may still use less than the shortest, and is charged just what it reports.
 - Under fair, a vCPU's level is its debt plus its used time in this period, divided by its weight, as an exact fraction. Debts start at 0. Credit never cuts a slice short.
 - A period's mark is the highest level at which any of its slices began, even one that used nothing or failed, or 0 if it had none. When it ends, each debt becomes the debt plus the used time, less the mark times the weight, rounded down and never below 0.
 - Steal is the time for which a vCPU was ready but had no core. A stretch of it doesn't count if it ends in a slice that's answered as idle. It does if the slice only waits, or gets the vCPU parked.
