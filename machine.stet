@@ -45,6 +45,7 @@ pub data Turn { vcpu: Size, core: Size, start: Micros, length: Micros }
 pub type Machine {
   pub readonly period: Micros,
   pub readonly slice: Micros,
+  pub readonly shortest_slice: Micros,
   pub readonly policy: Policy,
   pub readonly period_end: Micros = 0,
   // The highest level at which a turn of this period began.
@@ -250,6 +251,7 @@ pub fn Machine.new(
   slice: Micros,
   take accounts: List<Account>,
   policy: Policy,
+  shortest_slice: Micros = 1,
 ) -> Machine {
   proved require cores >= 1, period >= 1, slice >= 1, cores * period <= max_time
   proved require accounts.size >= 1,
@@ -260,7 +262,7 @@ pub fn Machine.new(
   claim result.cores.size == cores and result.accounts == old accounts
   claim result.policy == policy and result.mark.time == 0 and result.rested.is_empty()
 
-  Machine { period, slice, policy, accounts, cores: List.filled(cores, Core {}) }
+  Machine { period, slice, shortest_slice, policy, accounts, cores: List.filled(cores, Core {}) }
 }
 
 // Hands out a new period's credits. Only the fair policy's debts carry over.
@@ -324,7 +326,7 @@ pub fn Machine.next_turn(self) -> Turn? {
 
   vcpu = chosen else panic("a vCPU is ready by the first ready time")
   core = @cores.find_where(each => each.free_at <= start) else panic("a core is free by then")
-  length = min(@accounts[vcpu].longest_turn(@slice, @policy), @period_end - start)
+  length = min(@accounts[vcpu].longest_turn(@slice, @shortest_slice, @policy), @period_end - start)
   Turn { vcpu, core, start, length }
 }
 
@@ -646,8 +648,13 @@ fn Account.balance(self) -> Int { @credit - @used }
 fn Account.level(self) -> Level { Level { time: @debt + @used, weight: @weight } }
 
 // Under the credit policy, a turn stops where the credit runs out, so that a vCPU can't spend the
-// share of one that's still in line.
-fn Account.longest_turn(self, slice: Micros, policy: Policy) -> Int {
+// share of one that's still in line. Credit never cuts it below the shortest slice. A cap does,
+// since a longer turn could break the cap, and no turn would idle a core while the vCPU is ready.
+fn Account.longest_turn(self, slice: Micros, shortest_slice: Micros, policy: Policy) -> Int {
   length = min(slice, @allowance - @used)
-  if policy is :credit and @balance() > 0 { min(length, @balance()) } else { length }
+  if policy is :credit and @balance() > 0 {
+    min(length, max(@balance(), shortest_slice))
+  } else {
+    length
+  }
 }

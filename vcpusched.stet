@@ -27,7 +27,14 @@ pub type Length = Duration where it > 0s
 
 // The physical machine. `period` is the accounting period, and `slice` is the longest that a vCPU
 // keeps a core before the scheduler chooses again.
-pub data Host { cores: Count, period: Length = 30ms, slice: Length = 1ms, policy: Policy = :credit }
+pub data Host {
+  cores: Count,
+  period: Length = 30ms,
+  slice: Length = 1ms,
+  policy: Policy = :credit,
+  // The least that an action is offered, unless the period or its vCPU's cap runs out sooner.
+  shortest_slice: Length = 1us,
+} where shortest_slice <= slice
 
 pub data Vcpu {
   name: Text,
@@ -274,7 +281,9 @@ fn run_vcpus(host: Host, periods: Count, vcpus: [Vcpu]) -> Report fails RunError
   prove host.cores * periods * period <= max_time
 
   accounts = vcpus.map(vcpu => Account { weight: vcpu.weight, cap: vcpu.cap })
-  var state = Machine.new(host.cores, period, host.slice.micros(), accounts, host.policy)
+  slice = host.slice.micros()
+  shortest_slice = host.shortest_slice.micros()
+  var state = Machine.new(host.cores, period, slice, accounts, host.policy, shortest_slice)
   run_periods(edit state, host, periods, vcpus)
 }
 

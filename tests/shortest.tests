@@ -1,0 +1,149 @@
+// A host's shortest slice. Times are in microseconds.
+
+import sim
+import tasks
+import vcpusched { Cap, Count, Host, Outcome, Policy, Report, TimeSlice, Vcpu, Weight }
+
+// A guest uses as much of each slice as it `wants`, and then waits.
+data Guest { weight: Weight, cap: Cap? = none, wants: Duration = forever, wait: Duration = 0s }
+data Offer { vcpu: Int, core: Int, start: Int, length: Int }
+
+shared port Offers = OfferLog { add, so_far }
+
+type OfferLog { seen: List<Offer> = [] }
+
+fn OfferLog.add(edit self, offer: Offer) { @seen.push(offer) }
+fn OfferLog.so_far(self) -> List<Offer> { @seen }
+
+fn act(slice: TimeSlice, guest: Guest, vcpu: Int) -> Outcome {
+  TimeSlice { core, start, length, .. } = slice
+  Offers.add(Offer { vcpu, core, start: start.micros(), length: length.micros() })
+  Outcome { used: min(length, guest.wants), wait: guest.wait }
+}
+
+fn run(host: Host, periods: Count, guests: [Guest]) -> (Report, List<Offer>) {
+  with Offers = OfferLog {} {
+    report = vcpusched.run(host, periods, () => List.filled_by(guests.size, vcpu => {
+      guest = guests[vcpu]
+      Vcpu {
+        name: "{vcpu}",
+        weight: guest.weight,
+        cap: guest.cap,
+        work: slice => act(slice, guest, vcpu),
+      }
+    }))
+
+    (report, Offers.so_far())
+  }
+}
+
+fn busy(weights: [Weight]) -> List<Guest> { weights.map(weight => Guest { weight }) }
+
+fn credit(report: Report) -> List<List<Int>> {
+  report.periods.map(usage => usage.map(each => each.credit.micros()))
+}
+
+fn used(report: Report) -> List<List<Int>> {
+  report.periods.map(usage => usage.map(each => each.used.micros()))
+}
+
+fn steal(report: Report) -> List<List<Int>> {
+  report.periods.map(usage => usage.map(each => each.steal.micros()))
+}
+
+test "a shortest slice does away with slivers, and leaves the credits alone" {
+  guests = List.filled(29, Guest { weight: 1 })
+  (before, slivers) = run(Host { cores: 1 }, 1, guests)
+  expect slivers.size == 58
+  expect used(before) == [List.filled(14, 1_035) + List.filled(15, 1_034)]
+
+  (after, offers) = run(Host { cores: 1, shortest_slice: 500us }, 1, guests)
+  expect offers.size == 31
+  expect used(after) == [List.filled(2, 1_500) + List.filled(27, 1_000)]
+  expect credit(after) == credit(before)
+}
+
+test "a slice still stops at the period's end, and nothing is carried over" {
+  (report, offers) =
+    run(Host { cores: 1, period: 3_300us, shortest_slice: 200us }, 2, busy([1, 1, 1]))
+  turns: List<(Int, Int)> = [(0, 1_000), (1, 1_000), (2, 1_000), (0, 200), (1, 100)]
+  expect offers.map(offer => (offer.vcpu, offer.length)) == turns + turns
+  expect used(report) == [[1_200, 1_100, 1_000], [1_200, 1_100, 1_000]]
+  expect steal(report) == [[2_100, 2_200, 2_300], [2_100, 2_200, 2_300]]
+}
+
+test "credit still cuts a slice, down to the shortest" {
+  (shortest_slice, light, heavy) =
+    each((625us, 13_375, 16_625), (626us, 13_374, 16_626), (1ms, 13_000, 17_000))
+  guests = busy([1, 3]) + [Guest { weight: 12, wants: 0s }]
+  (report, _) = run(Host { cores: 1, shortest_slice }, 1, guests)
+  expect used(report) == [[light, heavy, 0]]
+}
+
+test "the shortest slice holds on every core" {
+  (report, offers) =
+    run(Host { cores: 2, period: 3ms, shortest_slice: 500us }, 1, busy([1, 1, 1, 2]))
+  expect used(report) == [[1_500, 1_000, 1_000, 2_500]]
+  expect offers.last_items(2) == [
+    Offer { vcpu: 3, core: 1, start: 2_000, length: 500 },
+    Offer { vcpu: 0, core: 1, start: 2_500, length: 500 },
+  ]
+}
+
+test "an action may use less than the shortest slice, and is charged just that" {
+  (report, offers) = run(Host { cores: 1, period: 3ms, shortest_slice: 500us }, 1, [
+    Guest { weight: 1, wants: 50us, wait: 5ms },
+    Guest { weight: 29, wait: 5ms },
+  ])
+
+  expect offers.filter(offer => offer.vcpu == 0)
+    == [Offer { vcpu: 0, core: 0, start: 1_000, length: 500 }]
+  expect credit(report)[0][0] == 100 and used(report)[0][0] == 50
+  expect report.vcpus[0].parking is none
+}
+
+test "under fair, a slice still stops at the period's end" {
+  host = Host { cores: 1, period: 2_300us, policy: :fair, shortest_slice: 500us }
+  (report, offers) = run(host, 2, busy([1, 1]))
+  expect used(report) == [[1_300, 1_000], [1_000, 1_300]]
+  expect offers.map(offer => offer.length) == [1_000, 1_000, 300, 1_000, 1_000, 300]
+}
+
+// Returns false if building the host panics.
+fn is_accepted(shortest_slice: Duration) -> Bool {
+  _ = tasks.isolated(() => Host { cores: 1, shortest_slice }) catch _ { return false }
+  true
+}
+
+test "a shortest slice is from 1 us up to the host's slice" {
+  expect is_accepted(1us) and is_accepted(1_000us)
+  expect (Host { cores: 1 }).shortest_slice == 1us
+
+  sim.allow_panics(3)
+  expect not is_accepted(0us) and not is_accepted(1_001us) and not is_accepted(-1us)
+}
+
+// The next three are about the open question in NOTES.md.
+test "a vCPU gets the last of its cap, even if that's less than the shortest slice" {
+  host = Host { cores: 1, policy: each(Policy.all), shortest_slice: 500us }
+  (report, offers) = run(host, 2, [Guest { weight: 1, cap: Cap.percent(4) }])
+  expect offers.map(offer => offer.length) == [1_000, 200, 1_000, 200]
+  expect used(report) == [[1_200], [1_200]] and steal(report) == [[0], [0]]
+}
+
+test "a vCPU whose whole cap is less than the shortest slice still runs" {
+  host = Host { cores: 1, policy: each(Policy.all), shortest_slice: 500us }
+  (report, _) = run(host, 1, [Guest { weight: 1, cap: Cap.percent(1) }, Guest { weight: 1 }])
+  expect used(report) == [[300, 29_700]]
+}
+
+test "a slice that outlasts the credit still stops at the cap" {
+  (report, offers) = run(Host { cores: 1, shortest_slice: 500us }, 1, [
+    Guest { weight: 1, cap: Cap.percent(1) },
+    Guest { weight: 299, wants: 0s },
+  ])
+
+  expect credit(report)[0][0] == 100 and used(report)[0][0] == 300
+  expect offers.filter(offer => offer.vcpu == 0).map(offer => offer.length) == [300]
+  expect report.vcpus[0].parking is none
+}
