@@ -173,7 +173,8 @@ fn Audit.check_offer(self, call: Call, end: Duration) {
   }
 
   longest = min(@host.slice, min(end - start, chosen.limit - chosen.used))
-  expect length == if @host.policy is :credit and 0s < left < longest { left } else { longest }
+  cut = if @host.policy is :credit and 0s < left < longest { left } else { longest }
+  expect length == if cut < @host.shortest_slice { min(@host.shortest_slice, longest) } else { cut }
 }
 
 fn Audit.record(edit self, call: Call, end: Duration) {
@@ -259,6 +260,14 @@ fn run_and_check(setup: Setup, take rng: random.Rng) {
 test "a host of a realistic size keeps every rule" (seed: u32) {
   var rng = random.new(Int(seed))
   setup = draw_setup(edit rng, each(Policy.all))
+  run_and_check(setup, rng)
+}
+
+test "a host of a realistic size keeps every rule, with a shortest slice" (seed: u32) {
+  var rng = random.new(Int(seed))
+  var setup = draw_setup(edit rng, each(Policy.all))
+  slice = setup.host.slice
+  setup.host.shortest_slice = pick(edit rng, [slice, (1 + rng.below(slice.micros())) * 1us])
   run_and_check(setup, rng)
 }
 

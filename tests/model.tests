@@ -14,7 +14,16 @@ data Guest { weight: Small, cap: Sevenths?, script: Script }
 
 type Guests = List<Guest> where 1 <= it.size <= 6
 
-data Setup { cores: Few, period: Small, slice: Few, periods: Small, policy: Policy, guests: Guests }
+data Setup {
+  cores: Few,
+  period: Small,
+  slice: Few,
+  shortest_slice: Few,
+  periods: Small,
+  policy: Policy,
+  guests: Guests,
+} where shortest_slice <= slice
+
 data Call { vcpu: Int, core: Int, start: Int, length: Int, used: Int }
 
 // The time that a step reports and the wait after it, or none if it fails.
@@ -67,6 +76,7 @@ fn run_for_real(setup: Setup) -> (Report, List<Call>) {
     period: setup.period * 1us,
     slice: setup.slice * 1us,
     policy: setup.policy,
+    shortest_slice: setup.shortest_slice * 1us,
   }
 
   with Recorder = Recording {} {
@@ -193,11 +203,14 @@ fn Model.choose(self, setup: Setup, now: Int) -> Int? {
 fn Model.dispatch(edit self, setup: Setup, index: Int, core: Int, now: Int, end: Int) {
   @mark = max(@mark, @level(setup, index))
   edit vcpu = @vcpus[index]
+  stops_at_credit = setup.policy is :credit and vcpu.used < vcpu.credit
   var length = 1
   while length < setup.slice
       and now + length < end
       and vcpu.used + length < limit_of(setup, index)
-      and (setup.policy is :fair or vcpu.used + length != vcpu.credit) {
+      and (not stops_at_credit
+        or vcpu.used + length < vcpu.credit
+        or length < setup.shortest_slice) {
     length += 1
   }
 
@@ -247,6 +260,28 @@ test "no action sees its vCPU or its core in use twice, or more than its cap" (s
       expect (used + call.length) * 7 <= setup.period * sevenths
     }
   }
+}
+
+// Nor does this.
+test "an action is offered the shortest slice, or all that's left of its period or cap" (
+  setup: Setup,
+) {
+  (_, calls) = run_for_real(setup)
+  for i, call in calls {
+    period = call.start / setup.period
+    used = calls[..i]
+      .filter(earlier => earlier.vcpu == call.vcpu and earlier.start / setup.period == period)
+      .sum(earlier => earlier.used)
+    expect call.length >= setup.shortest_slice
+      or call.start + call.length == (period + 1) * setup.period
+      or (setup.guests[call.vcpu].cap is some(sevenths)
+        and (used + call.length + 1) * 7 > setup.period * sevenths)
+  }
+}
+
+test "under fair, the shortest slice changes nothing" (setup: Setup) {
+  (report, calls) = run_for_real(Setup { ..setup, policy: :fair })
+  expect (report, calls) == run_for_real(Setup { ..setup, policy: :fair, shortest_slice: 1 })
 }
 
 // This doesn't use the model either.
