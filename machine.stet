@@ -58,7 +58,7 @@ pub type Machine {
   // The vCPUs that have ever waited or been idle.
   pub readonly rested: ProofOnly<List<Size>> = proof_only([]),
 }
-  claim @period >= 1 and @slice >= 1
+  claim @period >= 1 and 1 <= @shortest_slice <= @slice
   claim @accounts.size >= 1 and @cores.size >= 1 and @cores.size * @period <= max_time
   claim every core in @cores { @period_end - @period <= core.free_at <= @period_end }
 
@@ -206,6 +206,7 @@ pub spec fn Machine.was_full(self, length: Int, end: Int) -> Bool {
 pub spec fn Machine.has_settings_of(self, other: Machine) -> Bool {
   @period == other.period
     and @slice == other.slice
+    and @shortest_slice == other.shortest_slice
     and @policy == other.policy
     and @cores.size == other.cores.size
     and @accounts.size == other.accounts.size
@@ -253,12 +254,13 @@ pub fn Machine.new(
   policy: Policy,
   shortest_slice: Micros = 1,
 ) -> Machine {
-  proved require cores >= 1, period >= 1, slice >= 1, cores * period <= max_time
+  proved require cores >= 1, period >= 1, 1 <= shortest_slice <= slice, cores * period <= max_time
   proved require accounts.size >= 1,
     accounts.all(account => account.used == 0 and account.allowance == 0),
     accounts.all(account => account.steal == 0 and account.debt == 0 and account.ready_at == 0)
 
   claim result.period == period and result.slice == slice and result.period_end == 0
+  claim result.shortest_slice == shortest_slice
   claim result.cores.size == cores and result.accounts == old accounts
   claim result.policy == policy and result.mark.time == 0 and result.rested.is_empty()
 
@@ -315,6 +317,9 @@ pub fn Machine.begin_period(edit self) {
 // Returns the turn that starts soonest, or none if nothing more can run in this period.
 pub fn Machine.next_turn(self) -> Turn? {
   claim if result is some(turn) { @is_next(turn) } else { @is_period_over() }
+
+  // A shortest slice of 1 us, which is the default, has no effect.
+  claim if result is some(turn) and @shortest_slice == 1 { @is_full_length_with_no_shortest(turn) }
 
   start = max(@first_ready_time(), @first_free_time())
   if start >= @period_end { return none }
@@ -378,8 +383,21 @@ spec fn Machine.has_lowest_level(self, turn: Turn) -> Bool {
 }
 
 // A turn is a whole slice, unless it stops where the cap or the period runs out. Under the credit
-// policy it stops at the end of the credit too, and never runs on past it.
+// policy it stops at the end of the credit too, and only runs on past it to be the shortest slice.
 spec fn Machine.is_full_length(self, turn: Turn) -> Bool {
+  account = @accounts.get(turn.vcpu) else return false
+  used_after = account.used + turn.length
+  outlasts_credit = @policy is :credit and account.used < account.credit < used_after
+  not (outlasts_credit and turn.length > @shortest_slice)
+    and (turn.length == @slice
+      or (@policy is :credit and used_after == account.credit and turn.length >= @shortest_slice)
+      or (outlasts_credit and turn.length == @shortest_slice)
+      or used_after == account.allowance
+      or turn.start + turn.length == @period_end)
+}
+
+// The same rule for a host with no shortest slice, where a turn never runs on past the credit.
+spec fn Machine.is_full_length_with_no_shortest(self, turn: Turn) -> Bool {
   account = @accounts.get(turn.vcpu) else return false
   used_after = account.used + turn.length
   not (@policy is :credit and account.used < account.credit < used_after)

@@ -219,6 +219,7 @@ spec fn is_set_up_for(state: Machine, host: Host, vcpus: [Vcpu]) -> Bool {
   state.cores.size == host.cores
     and state.period == host.period.micros()
     and state.slice == host.slice.micros()
+    and state.shortest_slice == host.shortest_slice.micros()
     and state.policy == host.policy
     and state.accounts.size == vcpus.size
     and every i, account in state.accounts {
@@ -430,6 +431,16 @@ fn period_usage(state: Machine) -> List<Usage> {
   })
 }
 
+// An offer is at least the shortest slice, unless it runs to the period's end, or a microsecond
+// more would break the vCPU's cap.
+spec fn is_long_enough(offer: TimeSlice, vcpu: Size, state: Machine) -> Bool {
+  account = state.accounts.get(vcpu) else return false
+  length = offer.length.micros()
+  length >= state.shortest_slice
+    or offer.start.micros() + length == state.period_end
+    or not machine.fits_cap(account.used + length + 1, account.cap, state.period)
+}
+
 // Calls a vCPU's action and charges it. If that parks the vCPU, it returns why.
 fn run_turn(edit state: Machine, vcpus: [Vcpu], turn: Turn, period: Size) -> Cause? {
   proved require state.is_next(turn)
@@ -458,6 +469,8 @@ fn run_turn(edit state: Machine, vcpus: [Vcpu], turn: Turn, period: Size) -> Cau
       and offer.start.micros() == turn.start
       and offer.length.micros() == turn.length
   }
+
+  claim before call_action(_, vcpu, offer) { is_long_enough(offer, vcpu, old state) }
 
   claim every call_action(_, _, _) failed fault {
     result == :failed(fault.reason) and state.has_forfeited(old state, turn)
