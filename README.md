@@ -39,10 +39,10 @@ core  busy us  idle us    load
 demo/main.stet has guests that queue for one simulated disk. Run it with `stet run demo/main.stet`.
 
 ## How it schedules
-- `run(host, periods, declare)` simulates that many accounting periods. A period is 30 ms and a slice at most 1 ms, unless the `Host` sets `period` or `slice`.
+- `run(host, periods, declare)` simulates that many accounting periods. A period is 30 ms and a slice at most 1 ms, unless the `Host` sets `period` or `slice`. It can also set a [`shortest_slice`](#setting-a-shortest-slice).
 - Each period's core time is handed out as credits by weight. `split(weights, total)` gives that split by itself.
 - The host's `policy` says who gets a free core. Ties go to the earliest declared, and all the other rules are the same under both.
-  - `:credit` is the default. It runs the ready vCPU with the most credit left. A slice is cut short where the vCPU's credit, its cap or the period runs out. Time that nobody with credit wants goes to those without, up to their caps.
+  - `:credit` is the default. It runs the ready vCPU with the most credit left. A slice is cut short where the vCPU's credit, its cap or the period runs out, though credit never cuts it below the shortest slice. Time that nobody with credit wants goes to those without, up to their caps.
   - `:fair`, as in `Host { cores: 2, policy: :fair }`, runs the ready vCPU with the lowest *level*. That's its debt plus the time that it has used in this period, divided by its weight. Only its cap or the period's end cuts a slice short. Credits are reported, but decide nothing.
 - Under fair, debts start at 0. A period's *mark* is the highest level at which any of its slices began. When the period ends, each vCPU's debt becomes its debt plus its used time, less the mark times its weight, rounded down and never below 0. So nobody saves up by being idle, waiting or capped.
 - A cap is a fraction of one period, such as `Cap.percent(25)` or `Cap { numerator: 1, denominator: 3 }`.
@@ -81,6 +81,25 @@ On one core, busy vCPUs with no cap keep to their weights over a run, to within 
 - While there's a core for each ready vCPU, weights make no difference. Alone on two cores, weights of 1 and 3 both get 100%.
 - That time isn't paid back later, since a light vCPU that runs on a spare core raises the mark, which writes off its debt. On two cores, beside two guests of weight 12 that are capped at 50%, weights of 1 and 3 get 43.3% and 56.6%, and not 25% and 75%. The capped ones finish early in each period, and leave them a core each.
 
+## Setting a shortest slice
+A real hypervisor doesn't switch to a guest for a few microseconds. With `Host { cores: 1, shortest_slice: 500us }`, a vCPU whose credit would cut its slice to less than 500 us is offered exactly 500. It may then use more than its credit, and nothing is carried over for that. The setting is from 1 us, which is the default and has no effect, up to the host's `slice`.
+
+- A slice is still shorter if the period ends sooner, **or if the vCPU's cap has less left.** A cap is never broken, and a capped vCPU may still use all of it. So alone on that host, a busy vCPU that's capped at 4% is offered 1,000 us and then 200.
+- The limit is on what's offered. An action may use less, or nothing, and is charged just what it reports.
+- Under fair the setting is accepted but changes nothing, since only a cap or the period's end cuts a slice short there.
+
+### Who gains and who loses
+Under credit, a vCPU gains if it gets a turn while it has some credit left, but less than the shortest slice. The vCPUs behind it in line pay for that, and those are the ones with the least credit left, or the latest declared of those that tie. Here busy vCPUs share one core, and times are microseconds in each period.
+
+| Weights | Shortest slice | Used without it | Used with it |
+|-|-:|-|-|
+| 29 of 1 | 500 | 1,034 or 1,035 each | 1,500 for the first two, and 1,000 for the rest |
+| 40 of 1 | 1,000 | 750 each | 1,000 for the first 30, and 0 for the last 10 |
+| 49 and 1 | 1,000 | 29,400 and 600 | 29,000 and 1,000 |
+| 99 and 1 | 1,000 | 29,700 and 300 | 30,000 and 0 |
+
+So among equals the earliest declared gain, and a light vCPU can gain or lose. The same ones lose in every period, and **a vCPU with less credit than the shortest slice may never run at all,** which shows as steal. Fair doesn't have that problem, since it carries debts over: there, each of the 40 gets 3 ms in every four periods.
+
 ## What's proved
 These hold for any host, either policy and any vCPUs, whatever times their actions report and whenever they fail. They're about runs that return, except for the limit on slices.
 
@@ -95,7 +114,9 @@ Of the report:
 Of the schedule:
 - In the time that's charged, over the whole run, no vCPU is on two cores at once and no core has two vCPUs.
 - Each slice goes to the ready vCPU with the most credit left, or under fair the lowest level, on the free core with the lowest number. No core idles while a vCPU is ready, up to the end of each period.
-- A slice is as long as the host's, unless it stops where the vCPU's cap or the period runs out, or under credit where its credit does.
+- A slice is as long as the host's, unless it stops where the vCPU's cap or the period runs out, or under credit where its credit does. Where credit would make it less than the shortest slice, it's exactly the shortest, unless the cap or the period runs out sooner.
+- No action is offered less than the host's shortest slice, unless the slice runs to the period's end, or a microsecond more would break its vCPU's cap.
+- With a shortest slice of 1 us, each slice's length follows the rule for a host that has no such setting, so it never runs on past the credit.
 - Under fair, the marks and debts follow the rules above exactly, and no weight or time makes them overflow.
 - Under fair on one core, take a vCPU that has no cap, and has never waited, been idle or been parked. No other vCPU's total time is ahead of its proportion to that one's, by weight, by more than one slice, plus one microsecond for each period so far.
 - A period has at most one slice for each vCPU and microsecond, so no answers can keep it calling actions for ever. A run still waits as long as an action does, and it isn't proved that a run ends.
@@ -116,9 +137,10 @@ Of the schedule:
 ## What's only tested
 - That a check for a cancel fails only if there was one, and when a run checks: before each period, even one in which nothing runs, and after each action.
 - `total`, `length` and the tables.
+- That the shortest slice is 1 us unless it's set, and that one that's out of range is refused.
 - Disks that fail, runs that overlap, and an action that contains its own panic.
 
-Whole runs are tested too, under both policies, which covers the places where the proofs stop. Small ones are compared with a model that steps one microsecond at a time. Ones of a realistic size, with up to 300 vCPUs, weights up to a million and waits up to an hour, are audited slice by slice against the rules. Scripts run 2,048 vCPUs on 256 cores under credit, and a minute of 256 on 64 under each policy.
+Whole runs are tested too, under both policies and with and without a shortest slice, which covers the places where the proofs stop. Small ones are compared with a model that steps one microsecond at a time. Ones of a realistic size, with up to 300 vCPUs, weights up to a million and waits up to an hour, are audited slice by slice against the rules. Scripts run 2,048 vCPUs on 256 cores under credit, and a minute of 256 on 64 under each policy.
 
 ## What's checked at run time
-The ranges of weights, caps, counts and times are checked at run time, where you build them, and one that's out of range panics. For a number from outside, use `Weight.of`, `Count.of`, `Length.of` or `Percent.of`, which return none. A `Cap` has no `of`, so check a fraction first: its numerator is from 0 to its denominator, which is at least 1. `split` panics if it has no weights or a negative total, and `total` and `period_table` do if there's no such vCPU.
+The ranges of weights, caps, counts and times are checked at run time, where you build them, and one that's out of range panics. For a number from outside, use `Weight.of`, `Count.of`, `Length.of` or `Percent.of`, which return none. A `Cap` has no `of`, so check a fraction first: its numerator is from 0 to its denominator, which is at least 1. Likewise, check that a host's `shortest_slice` is no more than its `slice`. `split` panics if it has no weights or a negative total, and `total` and `period_table` do if there's no such vCPU.

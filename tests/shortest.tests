@@ -147,3 +147,26 @@ test "a slice that outlasts the credit still stops at the cap" {
   expect offers.filter(offer => offer.vcpu == 0).map(offer => offer.length) == [300]
   expect report.vcpus[0].parking is none
 }
+
+// The rest are the cases that README.md gives under "Who gains and who loses".
+test "the last of many equal vCPUs never run, unless the policy is fair" {
+  guests = List.filled(40, Guest { weight: 1 })
+  (before, _) = run(Host { cores: 1 }, 4, guests)
+  expect used(before) == List.filled(4, List.filled(40, 750))
+
+  (after, _) = run(Host { cores: 1, shortest_slice: 1ms }, 4, guests)
+  expect used(after) == List.filled(4, List.filled(30, 1_000) + List.filled(10, 0))
+  expect after.total(39).steal == after.length()
+
+  (fair, _) = run(Host { cores: 1, policy: :fair, shortest_slice: 1ms }, 12, guests)
+  for periods in used(fair).chunks(4) {
+    for vcpu in 0..40 { expect periods.sum(times => times[vcpu]) == 3_000 }
+  }
+}
+
+test "a light vCPU can gain by a shortest slice, or lose all its time" {
+  (heavy, shortest_slice, light_time) =
+    each((49, 1us, 600), (49, 1ms, 1_000), (99, 1us, 300), (99, 1ms, 0))
+  (report, _) = run(Host { cores: 1, shortest_slice }, 2, busy([heavy, 1]))
+  expect used(report) == [[30_000 - light_time, light_time], [30_000 - light_time, light_time]]
+}
