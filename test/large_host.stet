@@ -13,6 +13,11 @@ fn guest(number: Int) -> Vcpu {
 }
 
 fn main() {
+  with_no_shortest_slice()
+  with_whole_slices()
+}
+
+fn with_no_shortest_slice() {
   report = vcpusched.run(Host { cores: 256, period: 40ms }, 25, () => List.filled_by(2_048, guest))
   if report.cores != List.filled(256, 1s) { panic("no core should idle") }
 
@@ -27,5 +32,16 @@ fn main() {
     }
 
     if (total.credit, total.used) != expected { panic("vCPU {i} has {total}") }
+  }
+}
+
+// Credit now cuts no slice short, so the uncapped vCPUs get 6 slices each in a period.
+fn with_whole_slices() {
+  host = Host { cores: 256, period: 40ms, shortest_slice: 1ms }
+  report = vcpusched.run(host, 25, () => List.filled_by(2_048, guest))
+  for i in 0..2_048 {
+    total = report.total(i)
+    expected = if i % 2 == 0 { 100ms } else { 150ms }
+    if total.used != expected { panic("vCPU {i} has {total} with a shortest slice") }
   }
 }
