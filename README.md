@@ -116,7 +116,7 @@ Of the schedule:
 - Each slice goes to the ready vCPU with the most credit left, or under fair the lowest level, on the free core with the lowest number. No core idles while a vCPU is ready, up to the end of each period.
 - A slice is as long as the host's, unless it stops where the vCPU's cap or the period runs out, or under credit where its credit does. Where credit would make it less than the shortest slice, it's exactly the shortest, unless the cap or the period runs out sooner.
 - No action is offered less than the host's shortest slice, unless the slice runs to the period's end, or a microsecond more would break its vCPU's cap.
-- With a shortest slice of 1 us, each slice's length follows the rule for a host that has no such setting, so it never runs on past the credit.
+- With a shortest slice of 1 us, each slice's length follows the rule for a host that has no such setting, so under credit, one that starts with credit left never runs on past it.
 - Under fair, the marks and debts follow the rules above exactly, and no weight or time makes them overflow.
 - Under fair on one core, take a vCPU that has no cap, and has never waited, been idle or been parked. No other vCPU's total time is ahead of its proportion to that one's, by weight, by more than one slice, plus one microsecond for each period so far.
 - A period has at most one slice for each vCPU and microsecond, so no answers can keep it calling actions for ever. A run still waits as long as an action does, and it isn't proved that a run ends.
