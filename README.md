@@ -101,7 +101,7 @@ Under credit, a vCPU gains if it gets a turn while it has some credit left, but 
 So among equals the earliest declared gain, and a light vCPU can gain or lose. The same ones lose in every period, and **a vCPU with less credit than the shortest slice may never run at all,** which shows as steal. Fair doesn't have that problem, since it carries debts over: there, each of the 40 gets 3 ms in every four periods.
 
 ## What's proved
-These hold for any host, either policy and any vCPUs, whatever times their actions report and whenever they fail. They're about runs that return, except for the limit on slices.
+These hold for any host, either policy and any vCPUs, whatever times their actions report and whenever they fail, within the limits under [Where the proofs stop](#where-the-proofs-stop).
 
 Of the report:
 - It lists the vCPUs with the names, weights and caps that were declared.
@@ -114,19 +114,20 @@ Of the report:
 Of the schedule:
 - In the time that's charged, over the whole run, no vCPU is on two cores at once and no core has two vCPUs.
 - Each slice goes to the ready vCPU with the most credit left, or under fair the lowest level, on the free core with the lowest number. No core idles while a vCPU is ready, up to the end of each period.
-- A slice is as long as the host's, unless it stops where the vCPU's cap or the period runs out, or under credit where its credit does. Where credit would make it less than the shortest slice, it's exactly the shortest, unless the cap or the period runs out sooner.
-- No action is offered less than the host's shortest slice, unless the slice runs to the period's end, or a microsecond more would break its vCPU's cap.
-- With a shortest slice of 1 us, each slice's length follows the rule for a host that has no such setting, so under credit, one that starts with credit left never runs on past it.
+- A slice is the host's full `slice`, unless the vCPU's cap or the period runs out first. Under credit, one that starts with credit left also stops where that runs out, or at the shortest slice if that's later.
+- No action is offered less than the shortest slice, unless that's all that's left of the period or of its vCPU's cap.
+- A shortest slice of 1 us changes no slice's length.
 - Under fair, the marks and debts follow the rules above exactly, and no weight or time makes them overflow.
-- Under fair on one core, take a vCPU that has no cap, and has never waited, been idle or been parked. No other vCPU's total time is ahead of its proportion to that one's, by weight, by more than one slice, plus one microsecond for each period so far.
-- A period has at most one slice for each vCPU and microsecond, so no answers can keep it calling actions for ever. A run still waits as long as an action does, and it isn't proved that a run ends.
-- For each slice, the chosen vCPU's action is called once, with that slice. Its time and its wait are charged as it reported them.
+- Under fair on one core, take a vCPU that has no cap, and has never waited, been idle or been parked. Another vCPU with k times its weight has used at most k times its time, plus one slice, plus one microsecond for each period so far.
+- A period has no more slices than its microseconds times the number of vCPUs, so no answers can keep it calling actions for ever.
+- For each slice, the chosen vCPU's action is called once, with that slice. The vCPU is charged the time that the action reports, and waits as long as it says, unless the answer parks it. Then it's charged nothing for a failure or a negative time, and the whole slice for reporting too much.
 - A vCPU is parked exactly when its action fails, or reports a negative time or more than its slice. The final report says when and why, and the vCPU is never chosen again.
-- A run is refused for having no vCPUs or too much core time exactly when it does. Otherwise it only fails if one of its checks for a cancel does.
+- A run is refused for having no vCPUs or too much core time exactly when it does. Its only other error is `:canceled`, when one of its checks for a cancel fails.
 
 ### Where the proofs stop
-- They start from the list of vCPUs, and end at `call_action`, the one line that calls a stored action. It's only tested that `run` passes on the list that `declare` returned, that the same list reaches that line, that the line calls the action that it's asked for, and that no other line calls one.
-- The claims about calls, such as that an action is called once for each slice, suppose that no action starts a run of its own. One may, and `is_sound` below still holds.
+- The rules are about runs that end. It isn't proved that a run ends, or that the package never panics during one. A run waits as long as an action does.
+- The proofs start from the list of vCPUs, and end at the one line that calls an action, in `call_action`. It's only tested that the list that `declare` returned is the one that's used, that this line gives the slice to the right vCPU's action and passes back its answer unchanged, and that no other line calls an action.
+- An action may start a run of its own, but then only the rules that `is_sound` covers (below) are proved.
 - `run` takes your code, so `stet prove` says that its claims are proved "only for the closures and arguments that this program passes". Here those are the demo's and the scripts'. The scheduler behind it is proved for any answer that an action gives, but Stet doesn't carry that over to your program by itself. To have the report's rules proved of the code that you ship, put this on your function that calls `run`, as test/importer.sh does. It needs no proof steps.
 
   ```stet
