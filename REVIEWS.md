@@ -20,3 +20,27 @@ All of it was through a separate program that imports the package.
    - Take the ticket's case 1, with each of the 29 vCPUs capped at 1/29. With a shortest slice of 500, under either policy, there are still 58 slices, and 29 of them are 34 long. None of those ends the period. It's the same with no shortest slice.
    - A vCPU that's capped at 1,001/30,000 is offered 1,000 and then 1.
 2. **Under credit, a shortest slice can starve a healthy vCPU for the whole run.** It follows from the ticket's rules, and README.md warns of it. With a shortest slice of 1,000 on two cores, the last 20 of 80 equal guests get nothing, where each had 750 of a period. So does one of weight 8 beside four of weight 256, where it had 233.
+
+## 2027-01-07, a second review of the same code
+No bug was found in the scheduler. README.md has two more faults, and two gaps are for the owner to decide. The first review's bug is still there. The cases have the same defaults as above.
+
+### What was tried
+All of it was through a separate program that imports the package, and in places that the first review left alone.
+- README.md's directions, followed in a new project: adding the package, `stet prove deps`, a release, the `is_sound` claim over actions that fail or panic, the four `of` functions, and the line that contains a panic.
+- Shares over long runs. 2,400 random hosts of busy vCPUs, with slices of 1, 10 and 30 ms, were compared with the exact shares by weight. 3,000 with capped, waiting and idle guests were searched for a starved vCPU, and none was found outside the case that README.md warns of.
+- Actions that read real files until one is missing, that set their own time limit, or that replay a list of 2 million samples. 64 runs at once gave the same reports as one alone. 600 deadlines on the real clock, swept across a run, never got a vCPU parked.
+- Terminal escapes in a name or a reason, an action that reports `forever`, and `split` of a million huge weights.
+- Time and memory. A day of 4 vCPUs on 2 cores took 13 s and 335 MB. A period of 100 million slices, and 300,000 runs in a row, each stayed under 30 MB. Two extreme hosts were stopped after 100 s: 50,000 vCPUs on 4 cores, and 256 that each poll every microsecond. That's the cost for each slice that README.md gives, so it isn't listed as a bug.
+
+### Bugs
+1. **README.md's way to contain a panic doesn't compile for an action that can fail.** Those are the actions that the spec is about.
+   - Take README.md's first example, import `tasks`, and wrap its own `read_disk` as it says: `tasks.isolated(() => read_disk(slice)) catch stop { fail Fault { reason: "{stop}" } }`.
+   - It should build, and park "backup" in period 5 because the disk died. But `stet check` refuses it, with "not-printable: A `Fault | tasks.StopReport` can't be interpolated, because `Fault` has no text form". Following that error's first suggestion, `Fault is Shown`, is refused too, since the type isn't the importer's.
+   - The same line builds around `compute`, which can't fail.
+2. **README.md leaves out that long slices can make fair ignore the weights on several cores.** The ticket for fair asked it to "say where fair still departs from the weights on several cores". It says that there's no bound, but its three cases are all of a vCPU that already has a whole core, or of a core to spare, and it blames long slices only under credit. The figures follow that ticket's rules, so it's the words that fall short. These are under fair on two cores, for 1,000 periods, and no core is ever spare.
+   - With a slice of 30 ms, weights of 1, 1, 1 and 4 get **50% of a core each**, where README.md leads one to expect 33%, 33%, 33% and 100%. It's the same with a last weight of 1,000, and after 100,000 periods. Declared first, the heavy one gets 99.9%.
+   - With a slice of 10 ms, weights of 1, 1, 2 and 4 get 33.3%, 33.3%, 66.6% and **66.7%**, where their shares are 25%, 25%, 50% and 100%.
+
+### For the owner to decide
+1. **Should fair do that?** In both cases of bug 2, credit gives the heavy vCPU its whole core, so a team that changes to fair for the sake of its weights is worse off. With the default slice of 1 ms, the worst shortfall seen under fair was 4%.
+2. **A guest that never has any work can show as kept waiting for the whole run.** It follows the ticket for steal, and README.md mentions it, but steal was added to tell those two apart. With a shortest slice of 1,000, an idle guest declared after 30 busy ones of the same weight has 3,000,000 of steal in 100 periods, which is all of the run, and looks just like a starved one. Under fair with no shortest slice, one after 40 busy ones has 780,000.
