@@ -1,0 +1,80 @@
+// Heavy guests under fair on several cores. Times are in microseconds.
+
+import vcpusched { Cap, Host, Outcome, Report, TimeSlice, Vcpu, Weight }
+
+const two_cores = Host { cores: 2, policy: :fair }
+
+fn compute(slice: TimeSlice) -> Outcome { Outcome { used: slice.length } }
+
+fn busy(weights: [Weight]) -> List<Vcpu> {
+  weights.map(weight => Vcpu { name: "busy", weight, work: compute })
+}
+
+fn total_used(report: Report) -> List<Int> {
+  List.filled_by(report.vcpus.size, vcpu => report.total(vcpu).used.micros())
+}
+
+test "a heavy guest gets a whole core, even if a slice is a whole period" {
+  heavy: Weight = each(4, 1_000)
+  report = vcpusched.run(Host { ..two_cores, slice: 30ms }, 1_000, () => busy([1, 1, 1, heavy]))
+  expect total_used(report) == [10_020_000, 10_020_000, 9_990_000, 29_970_000]
+  expect report.periods.map(usage => usage[3].used) == [0ms] + List.filled(999, 30ms)
+}
+
+test "with long slices, each guest gets the share of its weight" {
+  report = vcpusched.run(Host { ..two_cores, slice: 10ms }, 1_000, () => busy([1, 1, 2, 4]))
+  expect total_used(report) == [7_510_000, 7_500_000, 15_000_000, 29_990_000]
+}
+
+test "a heavy guest gets a whole core beside many light ones" {
+  report = vcpusched.run(two_cores, 100, () => busy(List.filled(60, Weight(1)) + [Weight(60)]))
+  used = total_used(report)
+  expect used[60] == 2_970_000
+  expect used[..60].all(time => time == 50_000 or time == 51_000)
+}
+
+fn wake_late(slice: TimeSlice) -> Outcome {
+  Outcome { used: if slice.period < 10 { 0s } else { slice.length } }
+}
+
+// Two guests have a core each until two more wake in period 10, and this is what they use in it.
+// The second waits for `wait` after its first slice of period 9.
+fn used_once_others_wake(wait: Duration) -> List<Int> {
+  report = vcpusched.run(two_cores, 11, () => [
+    Vcpu { name: "light", weight: 1, work: compute },
+    Vcpu {
+      name: "heavy",
+      weight: 2,
+      work: slice => Outcome {
+        used: slice.length,
+        wait: if slice.start == 270ms { wait } else { 0s },
+      },
+    },
+    Vcpu { name: "late", weight: 2, work: wake_late },
+    Vcpu { name: "late", weight: 2, work: wake_late },
+  ])
+
+  report.periods[10].map(usage => usage.used.micros())
+}
+
+test "a heavy guest that ran beside a light one has a limited head start when others wake" {
+  expect used_once_others_wake(0s) == [8_000, 20_000, 16_000, 16_000]
+}
+
+test "a guest loses its head start by waiting" {
+  expect used_once_others_wake(1ms) == [8_000, 18_000, 17_000, 17_000]
+}
+
+test "nothing overflows at the largest weight, with more slices of head start than an Int holds" {
+  host = Host { ..two_cores, period: (1 << 58) * 1us, slice: (1 << 56) * 1us }
+  report = vcpusched.run(host, 2, () => {
+    busy([1, Int.max_value()]) + List.filled_by(200, _ => Vcpu {
+      name: "off",
+      weight: 1,
+      cap: Cap.percent(0),
+      work: compute,
+    })
+  })
+
+  expect total_used(report) == [1 << 59, 1 << 59] + List.filled(200, 0)
+}
