@@ -17,14 +17,17 @@ These hold under either policy, unless they name one.
 8. A vCPU's used time and steal time never add up to more than the period, and no steal is counted while a core is idle.
 9. No slice is offered that's shorter than the host's shortest, unless it runs to the period's end, or is all that the vCPU's cap has left (see the open question).
 10. A host that doesn't set a shortest slice is scheduled and reported as if there were no such setting.
+11. Under fair, a vCPU's debt is below 0 only after a period that it spent wholly running or kept waiting, so that its used time and steal add up to the period. It's never further below 0 than one slice for each declared vCPU, nor than the time from the run's start to that period's end. For this, a slice that's longer than the period counts as one period.
+12. Debts below 0 change no run under credit, and no run on one core.
 
 ## Other rules
 - A host's policy is credit unless it chooses fair. Credits are handed out and reported under both.
 - Under credit, nothing carries over from one period to the next, and spare time is shared equally.
 - A host's shortest slice is from 1 us, which is the default, up to its slice. Building a host with any other panics.
 - Where a vCPU's credit would cut its slice to less than the shortest, it's offered exactly the shortest, unless its cap or the period runs out sooner. It may then use more than its credit. An action may still use less than the shortest, and is charged just what it reports.
-- Under fair, a vCPU's level is its debt plus its used time in this period, divided by its weight, as an exact fraction. Debts start at 0. Credit never cuts a slice short.
-- A period's mark is the highest level at which any of its slices began, even one that used nothing or failed, or 0 if it had none. When it ends, each debt becomes the debt plus the used time, less the mark times the weight, rounded down and never below 0.
+- Under fair, a vCPU's level is its debt plus its used time in this period, divided by its weight, as an exact fraction. Debts start at 0, and a level can be negative. Credit never cuts a slice short.
+- A period's mark is the highest level at which any of its slices began, even one that used nothing or failed, or 0 if it had none or that's below 0. When it ends, each debt becomes the debt plus the used time, less the mark times the weight, rounded down, so -2.5 becomes -3. It stops at the limit in rule 11 if its vCPU spent the whole period running or kept waiting, and otherwise at 0, even if it was below 0 before.
+- That limit counts every declared vCPU, even one that's parked or capped at 0.
 - Steal is the time for which a vCPU was ready but had no core. A stretch of it doesn't count if it ends in a slice that's answered as idle. It does if the slice only waits, or gets the vCPU parked.
 - A period's end cuts a stretch of steal in two, and the earlier part always counts, in that period.
 - If vCPUs tie for the most credit or the lowest level, the earliest declared runs. It gets the free core with the lowest number.

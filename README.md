@@ -44,7 +44,9 @@ demo/main.stet has guests that queue for one simulated disk. Run it with `stet r
 - The host's `policy` says who gets a free core. Ties go to the earliest declared, and all the other rules are the same under both.
   - `:credit` is the default. It runs the ready vCPU with the most credit left. A slice is cut short where the vCPU's credit, its cap or the period runs out, though credit never cuts it below the shortest slice. Time that nobody with credit wants goes to those without, up to their caps.
   - `:fair`, as in `Host { cores: 2, policy: :fair }`, runs the ready vCPU with the lowest *level*. That's its debt plus the time that it has used in this period, divided by its weight. Only its cap or the period's end cuts a slice short. Credits are reported, but decide nothing.
-- Under fair, debts start at 0. A period's *mark* is the highest level at which any of its slices began. When the period ends, each vCPU's debt becomes its debt plus its used time, less the mark times its weight, rounded down and never below 0. So nobody saves up by being idle, waiting or capped.
+- Under fair, debts start at 0. A period's *mark* is the highest level at which any of its slices began, and is never below 0. When the period ends, each vCPU's debt becomes its debt plus its used time, less the mark times its weight, rounded down.
+  - If the vCPU was running or kept waiting for the whole period, so that its used time and steal add up to the period, that debt may be below 0. This *head start* is at most one slice for each declared vCPU, and at most the length of the run so far. A slice that's longer than the period counts as one period here.
+  - Any other vCPU's new debt is never below 0, even if its old one was. So nobody saves up by being idle, waiting or capped.
 - A cap is a fraction of one period, such as `Cap.percent(25)` or `Cap { numerator: 1, denominator: 3 }`.
 - An action returns the time that it `used`, and how long it then has to `wait` off its core. If both are 0, it's idle for the rest of the period.
 - An action may use your ports and wait on them. Only what it reports counts as simulated time. Keep any state that it needs behind a port, as the demo does.
@@ -79,7 +81,7 @@ Weights decide the credits exactly, but a busy vCPU isn't sure to get the time t
 On one core, busy vCPUs with no cap keep to their weights over a run, to within the bound that's proved below. A single period can be uneven. On several cores there's no such bound.
 - A vCPU can't use more than one core, however heavy it is. On two cores, weights of 10, 3 and 1 get 100%, 75% and 25% of a core, so only the last two are in proportion.
 - While there's a core for each ready vCPU, weights make no difference. Alone on two cores, weights of 1 and 3 both get 100%.
-- That time isn't paid back later, since a light vCPU that runs on a spare core raises the mark, which writes off its debt. On two cores, beside two guests of weight 12 that are capped at 50%, weights of 1 and 3 get 43.3% and 56.6%, and not 25% and 75%. The capped ones finish early in each period, and leave them a core each.
+- That time is only partly paid back, since a light vCPU that runs on a spare core raises the mark, which writes off its debt. On two cores, beside two guests of weight 12 that are capped at 50%, weights of 1 and 3 get 36.7% and 63.2%, and not 25% and 75%. The capped ones finish early in each period, and leave them a core each.
 
 ## Setting a shortest slice
 A real hypervisor doesn't switch to a guest for a few microseconds. With `Host { cores: 1, shortest_slice: 500us }`, a vCPU whose credit would cut its slice to less than 500 us is offered exactly 500. It may then use more than its credit, and nothing is carried over for that. The setting is from 1 us, which is the default and has no effect, up to the host's `slice`.

@@ -4,7 +4,7 @@ fn level(time: Int, weight: Weight) -> Level { Level { time, weight } }
 
 test "equal fractions are equally high" {
   expect not level(1, 3).is_below(level(2, 6)) and not level(2, 6).is_below(level(1, 3))
-  expect not lowest.is_below(level(0, 5))
+  expect not zero.is_below(level(0, 5))
 }
 
 test "levels are told apart at the largest times and weights" {
@@ -14,15 +14,30 @@ test "levels are told apart at the largest times and weights" {
   expect not level(time, 1).is_below(level(time, heaviest))
 }
 
-test "a debt is rounded down, and is never below 0" {
-  expect level(8_000, 1).debt_above(level(21_000, 3)) == 1_000
-  expect level(10, 2).debt_above(level(10, 3)) == 3
-  expect level(10, 2).debt_above(level(6, 1)) == 0
-  expect level(10, 2).debt_above(lowest) == 10
+test "a debt is rounded down, and stops at 0 if that's its least" {
+  expect level(8_000, 1).debt_above(level(21_000, 3), 0) == 1_000
+  expect level(10, 2).debt_above(level(10, 3), 0) == 3
+  expect level(10, 2).debt_above(level(6, 1), 0) == 0
+  expect level(10, 2).debt_above(zero, 0) == 10
 }
 
 test "a debt is exact at the largest times and weights" {
-  expect level(1 << 60, 1).debt_above(level(1, heaviest)) == (1 << 60) - 1
-  expect level(1 << 60, heaviest).debt_above(level(1 << 60, 1)) == 0
-  expect level(1 << 60, heaviest).debt_above(level(1 << 59, heaviest - 1)) == (1 << 59) - 1
+  expect level(1 << 60, 1).debt_above(level(1, heaviest), 0) == (1 << 60) - 1
+  expect level(1 << 60, heaviest).debt_above(level(1 << 60, 1), 0) == 0
+  expect level(1 << 60, heaviest).debt_above(level(1 << 59, heaviest - 1), 0) == (1 << 59) - 1
+}
+
+test "a debt below 0 is rounded down too, and stops at its least" {
+  expect level(0, 1).debt_above(level(5, 2), -10) == -3
+  expect level(-4, 2).debt_above(zero, -10) == -4
+  expect level(-4, 2).debt_above(level(4, 1), -10) == -10
+  expect level(-4, 2).debt_above(zero, 0) == 0
+}
+
+test "levels and debts below 0 are exact at the largest times and weights" {
+  least = -(1 << 60)
+  expect level(least, heaviest - 1).is_below(level(least, heaviest))
+  expect level(-1, heaviest).is_below(zero)
+  expect level(least, heaviest).debt_above(level(1 << 60, 1), least) == least
+  expect level(least + 2, 1).debt_above(level(1, heaviest), least) == least + 1
 }

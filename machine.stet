@@ -13,6 +13,8 @@ pub const max_time = 1 << 60
 
 pub type Micros = Int where 0 <= it <= max_time
 
+pub type Debt = Int where -max_time <= it <= max_time
+
 // Who gets a free core.
 pub type Policy =
   // The ready vCPU with the most credit left in this period.
@@ -30,8 +32,8 @@ pub data Account {
   used: Micros = 0,
   // How long it was ready with no core, up to its last turn. `Machine.steal` adds the time since.
   steal: Micros = 0,
-  // What it owes from earlier periods, under the fair policy.
-  debt: Micros = 0,
+  // What it owes from earlier periods, under the fair policy. Below 0, it's a head start.
+  debt: Debt = 0,
   // When its last slice, and any wait after that, is over.
   ready_at: Int = 0,
   is_parked: Bool = false,
@@ -48,8 +50,8 @@ pub type Machine {
   pub readonly shortest_slice: Micros,
   pub readonly policy: Policy,
   pub readonly period_end: Micros = 0,
-  // The highest level at which a turn of this period began.
-  pub readonly mark: Level = levels.lowest,
+  // The highest level at which a turn of this period began, or 0 if that's higher.
+  pub readonly mark: Level = levels.zero,
   pub readonly accounts: List<Account>,
   pub readonly cores: List<Core>,
   // Each turn so far, with the length that it was charged for.
@@ -81,6 +83,7 @@ pub type Machine {
       <= max(min(account.ready_at, @period_end) - (@period_end - @period), 0)
   }
 
+  claim @mark.time >= 0
   claim every account in @accounts { account.debt <= @period_end }
 
   // Once a period has begun, its credits add up to the time that the cores have in it.
@@ -290,27 +293,55 @@ pub fn Machine.begin_period(edit self) {
   claim @mark.time == 0
   claim every i, before in old @accounts {
     if @policy is :fair {
-      levels.is_debt(@accounts[i].debt, before.debt + before.used, before.weight, old @mark)
+      levels.is_debt(
+        @accounts[i].debt,
+        before.debt + before.used,
+        before.weight,
+        old @mark,
+        (old self).least_debt(before),
+      )
     }
   }
 
   shares = credits.split(@accounts.map(account => account.stake()), @cores.size * @period)
+  longest_head_start = @longest_head_start()
   for i, edit account in @accounts {
+    if @policy is :fair {
+      // Only a vCPU that wanted a core all the time can be owed any, so nobody saves up by resting.
+      time_wanted = account.used + account.whole_steal(@period, @period_end)
+      least = if time_wanted == @period { -longest_head_start } else { 0 }
+      account.debt = account.level().debt_above(@mark, least)
+    }
+
     account.credit = shares[i]
     account.allowance = if account.cap is some(cap) { cap.allowance(@period) } else { @period }
-    if @policy is :fair { account.debt = account.level().debt_above(@mark) }
     account.used = 0
     account.steal = 0
   }
 
   for edit core in @cores { core.free_at = @period_end }
-  @mark = levels.lowest
+  @mark = levels.zero
   @period_end += @period
   @periods_begun = proof_only(@periods_begun + 1)
 
   proof period_keeps_pace(old self, @accounts)
   prove every i, account in @accounts {
     @standing(i) == Standing { ..(old self).standing(i), time: account.debt }
+  }
+}
+
+// The furthest below 0 that a debt may go when this period ends.
+fn Machine.longest_head_start(self) -> Micros {
+  Int(min(i128(@accounts.size) * min(@slice, @period), @period_end))
+}
+
+// A new debt stops at 0, unless its vCPU was running or kept waiting for the whole period. Then it
+// stops at one slice below 0 for each vCPU, or at the length of the run so far if that's less.
+spec fn Machine.least_debt(self, account: Account) -> Int {
+  if account.used + @steal_at_end(account) == @period {
+    max(-@accounts.size * min(@slice, @period), -@period_end)
+  } else {
+    0
   }
 }
 
@@ -548,8 +579,7 @@ pub fn Machine.steal(self, vcpu: Size) -> Micros {
   claim @accounts[vcpu].used + result <= @period
   claim @was_full(result - @accounts[vcpu].steal, @period_end)
 
-  account = @accounts[vcpu]
-  account.steal + account.time_ready(@period_end - @period, @period_end)
+  @accounts[vcpu].whole_steal(@period, @period_end)
 }
 
 // The stretch that a period's end cuts always counts, if the vCPU could have run.
@@ -616,7 +646,7 @@ fn Machine.lowest_ready_vcpu(self, now: Int) -> Size? {
     }
   }
 
-  var lowest: Size? = none, least = levels.lowest
+  var lowest: Size? = none, least = levels.zero
   for i, account in @accounts {
     invariant if lowest is some(vcpu) { vcpu < i and least == @accounts[vcpu].level() }
     invariant every j in 0..i {
@@ -658,6 +688,11 @@ fn Account.time_ready(self, period_start: Int, now: Micros) -> Int {
   proved require -max_time <= period_start <= now
 
   if @is_ready(now) { now - max(@ready_at, period_start) } else { 0 }
+}
+
+// Its steal in the period that's just over, with the stretch that the period's end cuts.
+fn Account.whole_steal(self, period: Micros, period_end: Micros) -> Int {
+  @steal + @time_ready(period_end - period, period_end)
 }
 
 // The credit that's left. It's negative once the vCPU has run on time that nobody else wanted.

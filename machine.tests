@@ -69,3 +69,31 @@ test "a parked vCPU gets no more turns, and the others share its later credits" 
   expect busy_period(edit machine).all(turn => turn.vcpu != 0)
   expect machine.accounts.map(account => account.credit) == [0, 6, 5]
 }
+
+test "a head start is at most a slice for each vCPU, and is lost by a wait" {
+  (wait, head_start) = each((0, 4_000), (1_000, 0))
+  accounts: List<Account> = [uncapped(1), uncapped(2), uncapped(2), uncapped(2)]
+  var machine = Machine.new(2, 30_000, 1_000, accounts, :fair)
+  for _ in 0..10 {
+    machine.begin_period()
+    while machine.next_turn() is some(turn) {
+      used = if turn.vcpu < 2 { turn.length } else { 0 }
+      machine.charge(turn, used, if turn.vcpu == 1 and turn.start == 270_000 { wait } else { 0 })
+    }
+  }
+
+  machine.begin_period()
+  expect machine.accounts.map(account => Int(account.debt)) == [1_000, -head_start, 0, 0]
+}
+
+test "a head start is no longer than the run so far, and counts a long slice as one period" {
+  off = Account { weight: 1, cap: Cap.percent(0) }
+  var machine = Machine.new(3, 10, 25, [uncapped(1), uncapped(1_000), off, off], :fair)
+  var debts = List<Int>()
+  for _ in 0..7 {
+    _ = busy_period(edit machine)
+    debts.push(machine.accounts[1].debt)
+  }
+
+  expect debts == [0, 10, -20, -30, -40, -40, -40]
+}

@@ -60,8 +60,8 @@ proof fn pace_after_period(
   periods: Int,
 ) {
   require keeps_pace(a, b, slice, periods), a.weight >= 1, b.weight >= 1, is_under(mark, b)
-  require levels.is_debt(a_debt, a.time, a.weight, mark),
-    levels.is_debt(b_debt, b.time, b.weight, mark)
+  require levels.is_debt(a_debt, a.time, a.weight, mark, 0),
+    levels.is_debt(b_debt, b.time, b.weight, mark, 0)
 
   claim keeps_pace(
     Standing { ..a, time: a_debt },
@@ -122,7 +122,13 @@ proof fn period_keeps_pace(state: Machine, settled: [Account]) {
   require settled.size == state.accounts.size
   require every i, before in state.accounts {
     if state.policy is :fair {
-      levels.is_debt(settled[i].debt, before.debt + before.used, before.weight, state.mark)
+      levels.is_debt(
+        settled[i].debt,
+        before.debt + before.used,
+        before.weight,
+        state.mark,
+        state.least_debt(before),
+      )
     }
   }
 

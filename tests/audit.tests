@@ -212,9 +212,11 @@ fn Audit.end_period(edit self, end: Duration) {
   }
 
   @starts.clear()
+  limit = min(min(@host.slice, @host.period) * @vcpus.size, end)
   for edit vcpu in @vcpus {
     if vcpu.may_run() and vcpu.away_until < end { vcpu.steal += end - vcpu.away_until }
-    vcpu.debt = max(vcpu.owed() - (mark * vcpu.weight).ceil_div(per), 0) * 1us
+    vcpu.debt = (vcpu.owed() - (mark * vcpu.weight).ceil_div(per)) * 1us
+    vcpu.debt = max(vcpu.debt, if vcpu.used + vcpu.steal == @host.period { -limit } else { 0s })
   }
 }
 

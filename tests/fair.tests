@@ -171,7 +171,7 @@ fn half_capped() -> Vcpu {
   Vcpu { name: "capped", weight: 12, cap: Cap.percent(50), work: compute }
 }
 
-test "time on a core that nobody else wants is never paid back" {
+test "time on a core that nobody else wants is only partly paid back" {
   report = vcpusched.run(two_cores, 100, () => [busy(1), busy(3), half_capped(), half_capped()])
-  expect total_used(report) == [1_301_000, 1_699_000, 1_500_000, 1_500_000]
+  expect total_used(report) == [1_103_000, 1_897_000, 1_500_000, 1_500_000]
 }

@@ -128,7 +128,7 @@ fn run_model(setup: Setup) -> Model {
       steal: vcpu.steal * 1us,
     }))
 
-    model.settle_debts(setup)
+    model.settle_debts(setup, end)
   }
 
   model
@@ -156,10 +156,12 @@ fn Model.level(self, setup: Setup, index: Int) -> Int {
   (@vcpus[index].debt + @vcpus[index].used) * scale / setup.guests[index].weight
 }
 
-fn Model.settle_debts(edit self, setup: Setup) {
+fn Model.settle_debts(edit self, setup: Setup, end: Int) {
+  limit = min(setup.guests.size * min(setup.slice, setup.period), end)
   for i, edit vcpu in @vcpus {
     owed = (vcpu.debt + vcpu.used) * scale - @mark * setup.guests[i].weight
-    vcpu.debt = max(owed.floor_div(scale), 0)
+    vcpu.debt =
+      max(owed.floor_div(scale), if vcpu.used + vcpu.steal == setup.period { -limit } else { 0 })
   }
 
   @mark = 0
