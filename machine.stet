@@ -142,6 +142,16 @@ pub type Machine {
     }
   }
 
+  // Under credit, and on one core, no debt is ever below 0.
+  claim every account in @accounts { account.debt >= 0 or (@policy is :fair and @cores.size > 1) }
+
+  // That's because on one core, no turn begins at a higher level than a vCPU that's kept waiting.
+  claim every i, account in @accounts {
+    if @policy is :fair and @cores.size == 1 and @wants_whole_period(account) {
+      min(account.ready_at, @period_end) <= @cores[0].free_at and is_under(@mark, @standing(i))
+    }
+  }
+
   // Under fair on one core, no vCPU gets ahead of its proportion to one that's always ready by more
   // than a slice, plus a microsecond for each period.
   claim @periods_begun * @period == @period_end
@@ -303,6 +313,13 @@ pub fn Machine.begin_period(edit self) {
     }
   }
 
+  // On one core, that's just what it would owe if every debt stopped at 0.
+  claim every i, before in old @accounts {
+    if @policy is :fair and @cores.size == 1 {
+      levels.is_debt(@accounts[i].debt, before.debt + before.used, before.weight, old @mark, 0)
+    }
+  }
+
   shares = credits.split(@accounts.map(account => account.stake()), @cores.size * @period)
   longest_head_start = @longest_head_start()
   for i, edit account in @accounts {
@@ -324,6 +341,7 @@ pub fn Machine.begin_period(edit self) {
   @period_end += @period
   @periods_begun = proof_only(@periods_begun + 1)
 
+  proof one_core_has_no_head_start(old self, @accounts)
   proof period_keeps_pace(old self, @accounts)
   prove every i, account in @accounts {
     @standing(i) == Standing { ..(old self).standing(i), time: account.debt }
@@ -338,11 +356,16 @@ fn Machine.longest_head_start(self) -> Micros {
 // A new debt stops at 0, unless its vCPU was running or kept waiting for the whole period. Then it
 // stops at one slice below 0 for each vCPU, or at the length of the run so far if that's less.
 spec fn Machine.least_debt(self, account: Account) -> Int {
-  if account.used + @steal_at_end(account) == @period {
+  if @wants_whole_period(account) {
     max(-@accounts.size * min(@slice, @period), -@period_end)
   } else {
     0
   }
+}
+
+// Whether a vCPU's used time and steal fill the period, or will if it stays ready until the end.
+spec fn Machine.wants_whole_period(self, account: Account) -> Bool {
+  account.used + @steal_at_end(account) == @period
 }
 
 // Returns the turn that starts soonest, or none if nothing more can run in this period.

@@ -102,12 +102,14 @@ proof fn turn_keeps_pace(state: Machine, turn: Turn, used: Micros) {
   }
 }
 
-// A turn begins at the lowest level, so the mark stays under each vCPU that's always ready.
+// A turn begins at the lowest level, so the mark stays under each vCPU that has been ready all
+// along.
 proof fn turn_keeps_mark_low(state: Machine, turn: Turn, used: Micros) {
   require state.is_next(turn)
 
-  claim every j in 0..state.accounts.size {
-    if state.is_owed_its_share(j) {
+  claim every j, account in state.accounts {
+    if state.is_owed_its_share(j)
+        or (state.policy is :fair and state.cores.size == 1 and state.wants_whole_period(account)) {
       is_under(
         levels.higher(state.mark, state.accounts[turn.vcpu].level()),
         state.standing(j).after(if j == turn.vcpu { used } else { 0 }),
@@ -118,7 +120,8 @@ proof fn turn_keeps_mark_low(state: Machine, turn: Turn, used: Micros) {
   }
 }
 
-proof fn period_keeps_pace(state: Machine, settled: [Account]) {
+// A vCPU that wanted the whole period isn't below the mark, so its debt isn't below 0.
+proof fn one_core_has_no_head_start(state: Machine, settled: [Account]) {
   require settled.size == state.accounts.size
   require every i, before in state.accounts {
     if state.policy is :fair {
@@ -129,6 +132,21 @@ proof fn period_keeps_pace(state: Machine, settled: [Account]) {
         state.mark,
         state.least_debt(before),
       )
+    }
+  }
+
+  claim every i, before in state.accounts {
+    if state.policy is :fair and state.cores.size == 1 {
+      levels.is_debt(settled[i].debt, before.debt + before.used, before.weight, state.mark, 0)
+    }
+  }
+}
+
+proof fn period_keeps_pace(state: Machine, settled: [Account]) {
+  require settled.size == state.accounts.size
+  require every i, before in state.accounts {
+    if state.policy is :fair and state.cores.size == 1 {
+      levels.is_debt(settled[i].debt, before.debt + before.used, before.weight, state.mark, 0)
     }
   }
 
