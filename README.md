@@ -120,6 +120,7 @@ Of the schedule:
 - No action is offered less than the shortest slice, unless that's all that's left of the period or of its vCPU's cap.
 - A shortest slice of 1 us changes no slice's length.
 - Under fair, the marks and debts follow the rules above exactly, and no weight or time makes them overflow.
+- A debt is below 0 only after a period that its vCPU's used time and steal filled. It's never further below 0 than one slice or one period for each declared vCPU, or than the length of the run so far.
 - On one core no debt is ever below 0, so nobody has a head start. Under credit, debts decide nothing.
 - Under fair on one core, take a vCPU that has no cap, and has never waited, been idle or been parked. Another vCPU with k times its weight has used at most k times its time, plus one slice, plus one microsecond for each period so far.
 - A period has no more slices than its microseconds times the number of vCPUs, so no answers can keep it calling actions for ever.
