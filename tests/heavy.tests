@@ -1,7 +1,7 @@
 // Heavy guests under fair on several cores. Times are in microseconds.
 
 import random
-import vcpusched { Cap, Host, Outcome, Report, TimeSlice, Vcpu, Weight }
+import vcpusched { Cap, Host, Outcome, Policy, Report, TimeSlice, Vcpu, Weight }
 
 const two_cores = Host { cores: 2, policy: :fair }
 
@@ -110,4 +110,25 @@ test "over a long run, each busy guest gets the time that its weight is due" (se
   margin = weights.size * (min(slice, report.period).micros() + periods)
   due = due_times(weights, cores, report.length().micros())
   for vcpu, used in total_used(report) { expect (used - due[vcpu]).abs() <= margin }
+}
+
+// The rest are cases that README.md gives under "Where fair departs from the weights".
+fn used_beside_light_guests(policy: Policy, cap: Cap?, wait: Duration) -> Duration {
+  report = vcpusched.run(Host { cores: 2, policy }, 100, () => {
+    busy(List.filled(60, Weight(1))) + [
+      Vcpu { name: "heavy", weight: 60, cap, work: slice => Outcome { used: slice.length, wait } },
+    ]
+  })
+
+  report.total(60).used
+}
+
+test "a heavy guest that waits in every period gets less than under credit" {
+  expect used_beside_light_guests(:fair, none, 1ms) == 539ms
+  expect used_beside_light_guests(:credit, none, 1ms) == 1_500ms
+}
+
+test "a heavy guest that reaches its cap gets less than under credit" {
+  expect used_beside_light_guests(:fair, Cap.percent(90), 0s) == 2_376ms
+  expect used_beside_light_guests(:credit, Cap.percent(90), 0s) == 2_700ms
 }
