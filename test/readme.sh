@@ -1,0 +1,39 @@
+#!/bin/sh
+# Builds README.md's first example in a new program, with panics contained as README.md says.
+set -eu
+
+package=$PWD
+folder=$(mktemp -d)
+trap 'rm -rf "$folder"' EXIT
+cd "$folder"
+
+head -n 1 "$package/package.stet" > package.stet
+stet add "$package" local/vcpusched
+echo '  may use tasks' >> package.stet
+mkdir src
+
+# Prints README.md's first block in a language.
+block() {
+  awk -v fence='```'"$1" '$0 == fence { on = 1; next } on && /^```/ { exit } on' "$package/README.md"
+}
+
+block stet > example.txt
+block text > tables.txt
+way=$(grep -o '`tasks\.isolated([^`]*`' "$package/README.md" | tr -d '`')
+
+# Runs the example that's on standard input, with one of its actions contained.
+run_containing() {
+  {
+    echo 'import tasks'
+    sed "s/work: $1/work: contained/"
+    echo 'fn contained(slice: TimeSlice) -> Outcome fails Fault {'
+    echo "  $way" | sed "s/work(slice)/$1(slice)/"
+    echo '}'
+  } > src/main.stet
+
+  stet run src/main.stet > printed.txt
+}
+
+# An action that fails keeps its own reason.
+run_containing read_disk < example.txt
+diff -B tables.txt printed.txt
