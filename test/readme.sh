@@ -37,3 +37,17 @@ run_containing() {
 # An action that fails keeps its own reason.
 run_containing read_disk < example.txt
 diff -B tables.txt printed.txt
+
+# The same way works around an action that can't fail.
+run_containing compute < example.txt
+diff -B tables.txt printed.txt
+
+# A panic parks just its own vCPU, whether or not the action can fail too.
+sed 's/fail Fault { reason: "the disk died" }/panic("a bug")/' example.txt > panics.txt
+sed 's/the disk died/the work panicked/' tables.txt > parked.txt
+
+run_containing read_disk < panics.txt
+diff -B parked.txt printed.txt
+
+sed 's/ fails Fault//' panics.txt | run_containing read_disk
+diff -B parked.txt printed.txt
