@@ -51,7 +51,7 @@ demo/main.stet has guests that queue for one simulated disk. Run it with `stet r
 - An action returns the time that it `used`, and how long it then has to `wait` off its core. If both are 0, it's idle for the rest of the period.
 - An action may use your ports and wait on them. Only what it reports counts as simulated time. Keep any state that it needs behind a port, as the demo does.
 - A vCPU is parked if its action fails with a `Fault`, or reports a negative time or more than its slice.
-- A panic in an action isn't caught, so it ends the run with no report. To have it park just that vCPU, have the action call `tasks.isolated(() => work(slice)) catch stop { fail Fault { reason: "{stop}" } }`.
+- A panic in an action isn't caught, so it ends the run with no report. To have it park just that vCPU, `import tasks` and have the action call `tasks.isolated(() => work(slice)) catch tasks.StopReport(stop) { fail Fault { reason: "{stop}" } }`. That works whether or not `work` can fail, and a failure keeps its own reason. But Stet can't contain a panic inside a method that edits a shared port's state, so one there still ends the program.
 - A run fails if it has no vCPUs, has over 36,000 years of core time, or is canceled.
 
 A `Report` has the figures as data, such as `periods[p][v].used`, `total(v).steal` and `vcpus[v].parking`, and as text in `vcpu_table()`, `period_table(v)` and `core_table()`.
@@ -147,7 +147,7 @@ Of the schedule:
 - `total`, `length` and the tables.
 - That the shortest slice is 1 us unless it's set, and that one that's out of range is refused.
 - That on several cores, fair gives busy vCPUs their shares by weight. That's tried with up to 4 cores and 12 vCPUs, and in the examples above.
-- Disks that fail, runs that overlap, and an action that contains its own panic.
+- Disks that fail, runs that overlap, and an action that contains its own panic. A script builds the first example above, with panics contained as this page says.
 
 Whole runs are tested too, under both policies and with and without a shortest slice, which covers the places where the proofs stop. Small ones are compared with a model that steps one microsecond at a time. Ones of a realistic size, with up to 300 vCPUs, weights up to a million and waits up to an hour, are audited slice by slice against the rules. Scripts run 2,048 vCPUs on 256 cores under credit, and a minute of 256 on 64 under each policy.
 

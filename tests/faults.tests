@@ -74,7 +74,9 @@ fn has_a_bug(slice: TimeSlice) -> Outcome {
 
 // README.md gives this way to have a panic park one vCPU.
 fn contained(slice: TimeSlice) -> Outcome fails Fault {
-  tasks.isolated(() => has_a_bug(slice)) catch stop { fail Fault { reason: "{stop}" } }
+  tasks.isolated(() => has_a_bug(slice)) catch tasks.StopReport(stop) {
+    fail Fault { reason: "{stop}" }
+  }
 }
 
 test "an action that contains its panic is parked, and the others carry on" {
