@@ -170,3 +170,20 @@ test "a light vCPU can gain by a shortest slice, or lose all its time" {
   (report, _) = run(Host { cores: 1, shortest_slice }, 2, busy([heavy, 1]))
   expect used(report) == [[30_000 - light_time, light_time], [30_000 - light_time, light_time]]
 }
+
+// What the guests use of one core in a period, with no shortest slice and then with one of 1 ms.
+fn without_and_with(guests: [Guest]) -> List<List<Int>> {
+  [1us, 1ms].flat_map(shortest_slice => used(run(Host { cores: 1, shortest_slice }, 1, guests).0))
+}
+
+test "who gains beside an idle guest" {
+  unequal = without_and_with(busy([1, 3]) + [Guest { weight: 12, wants: 0s }])
+  expect unequal == [[13_375, 16_625, 0], [13_000, 17_000, 0]]
+
+  equal = without_and_with(busy([1, 1]) + [Guest { weight: 5, wants: 0s }])
+  expect equal == [[15_286, 14_714, 0], [15_000, 15_000, 0]]
+
+  // README.md says that the first gains in both. It gets a turn with a little credit left, and in
+  // the second case it's the earliest of equals too.
+  expect unequal[1][0] > unequal[0][0] and equal[1][0] > equal[0][0]
+}
