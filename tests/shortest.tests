@@ -187,3 +187,34 @@ test "who gains beside an idle guest" {
   // the second case it's the earliest of equals too.
   expect unequal[1][0] > unequal[0][0] and equal[1][0] > equal[0][0]
 }
+
+// Whether a vCPU that uses all of its slices got one that began within its credit and ended past
+// it.
+fn outlasted_credit(vcpu: Int, report: Report, offers: [Offer]) -> Bool {
+  var left = credit(report)[0][vcpu]
+  for offer in offers.filter(offer => offer.vcpu == vcpu) {
+    if 0 < left < offer.length { return true }
+    left -= offer.length
+  }
+
+  false
+}
+
+type Few = Int where 1 <= it <= 50
+type Weights = List<Few> where 1 <= it.size <= 40
+type Shortest = Int where 1 <= it <= 1_000
+
+test "a busy vCPU gains exactly if a slice outlasts its credit" (
+  weights: Weights,
+  shortest: Shortest,
+  idle_weight: Few?,
+) {
+  var guests = weights.map(weight => Guest { weight })
+  if idle_weight is some(weight) { guests.push(Guest { weight, wants: 0s }) }
+
+  (before, _) = run(Host { cores: 1 }, 1, guests)
+  (after, offers) = run(Host { cores: 1, shortest_slice: shortest * 1us }, 1, guests)
+  for vcpu in 0..weights.size {
+    expect (used(after)[0][vcpu] > used(before)[0][vcpu]) == outlasted_credit(vcpu, after, offers)
+  }
+}
