@@ -94,7 +94,9 @@ A real hypervisor doesn't switch to a guest for a few microseconds. With `Host {
 - Under fair the setting is accepted but changes nothing, since only a cap or the period's end cuts a slice short there.
 
 ### Who gains and who loses
-Under credit, a vCPU gains if it gets a turn while it has some credit left, but less than the shortest slice. The vCPUs behind it in line pay for that, and those are the ones with the least credit left, or the latest declared of those that tie. Here busy vCPUs share one core, and times are microseconds in each period.
+Under credit, that depends on the whole host, so run yours with and without the setting. In both tables the vCPUs share one core, and times are microseconds in each period.
+
+**If every vCPU is busy and has no cap,** there's no spare time, and without the setting each uses just its credit. With it, a vCPU on one core gains exactly if it gets a slice that's longer than the credit that it has left. The period then ends before some others have spent theirs, and they lose. A light vCPU can be either.
 
 | Weights | Shortest slice | Used without it | Used with it |
 |-|-:|-|-|
@@ -103,7 +105,16 @@ Under credit, a vCPU gains if it gets a turn while it has some credit left, but 
 | 49 and 1 | 1,000 | 29,400 and 600 | 29,000 and 1,000 |
 | 99 and 1 | 1,000 | 29,700 and 300 | 30,000 and 0 |
 
-So among equals the earliest declared gain, and a light vCPU can gain or lose. The same ones lose in every period, and **a vCPU with less credit than the shortest slice may never run at all,** which shows as steal. Fair doesn't have that problem, since it carries debts over: there, each of the 40 gets 3 ms in every four periods.
+**If there's spare time,** as there is when an idle or capped guest leaves credit unused, that rule doesn't hold. The busy vCPUs share that time anyway, so one that runs past its credit may only be taking its part early, and can still lose. Nor does it always help to be declared first. The earliest loses in the first three rows here, and gains in the last.
+
+| Busy weights | Beside | Used without a shortest slice | Used with one of 1,000 |
+|-|-|-|-|
+| 1 and 3 | an idle guest of weight 12 | 13,375 and 16,625 | 13,000 and 17,000 |
+| 1 and 1 | an idle guest of weight 5 | 15,286 and 14,714 | 15,000 and 15,000 |
+| 1 and 1 | a busy guest of weight 5, capped at 20% | 12,286 and 11,714 | 12,000 and 12,000 |
+| 1 and 1 | a busy guest of weight 5, capped at 10% | 13,714 and 13,286 | 14,000 and 13,000 |
+
+Nothing carries over, so in all these cases the same ones lose in every period, and **a vCPU with less credit than the shortest slice may never run at all,** which shows as steal. Fair doesn't have that problem, since it carries debts over: there, each of the 40 equal vCPUs gets 3 ms in every four periods.
 
 ## What's proved
 These hold for any host, either policy and any vCPUs, whatever times their actions report and whenever they fail, within the limits under [Where the proofs stop](#where-the-proofs-stop).
@@ -147,6 +158,7 @@ Of the schedule:
 - `total`, `length` and the tables.
 - That the shortest slice is 1 us unless it's set, and that one that's out of range is refused.
 - That on several cores, fair gives busy vCPUs their shares by weight. That's tried with up to 4 cores and 12 vCPUs, and in the examples above.
+- Who gains and who loses by a shortest slice.
 - Disks that fail, runs that overlap, and an action that contains its own panic. A script builds the first example above, with panics contained as this page says.
 
 Whole runs are tested too, under both policies and with and without a shortest slice, which covers the places where the proofs stop. Small ones are compared with a model that steps one microsecond at a time. Ones of a realistic size, with up to 300 vCPUs, weights up to a million and waits up to an hour, are audited slice by slice against the rules. Scripts run 2,048 vCPUs on 256 cores under credit, and a minute of 256 on 64 under each policy.

@@ -176,16 +176,19 @@ fn without_and_with(guests: [Guest]) -> List<List<Int>> {
   [1us, 1ms].flat_map(shortest_slice => used(run(Host { cores: 1, shortest_slice }, 1, guests).0))
 }
 
-test "who gains beside an idle guest" {
+test "beside an idle guest, the earliest can lose though a slice outlasts its credit" {
   unequal = without_and_with(busy([1, 3]) + [Guest { weight: 12, wants: 0s }])
   expect unequal == [[13_375, 16_625, 0], [13_000, 17_000, 0]]
 
   equal = without_and_with(busy([1, 1]) + [Guest { weight: 5, wants: 0s }])
   expect equal == [[15_286, 14_714, 0], [15_000, 15_000, 0]]
+}
 
-  // README.md says that the first gains in both. It gets a turn with a little credit left, and in
-  // the second case it's the earliest of equals too.
-  expect unequal[1][0] > unequal[0][0] and equal[1][0] > equal[0][0]
+test "beside a capped guest, the earliest of equals can lose or gain" {
+  expect without_and_with(busy([1, 1]) + [Guest { weight: 5, cap: Cap.percent(20) }])
+    == [[12_286, 11_714, 6_000], [12_000, 12_000, 6_000]]
+  expect without_and_with(busy([1, 1]) + [Guest { weight: 5, cap: Cap.percent(10) }])
+    == [[13_714, 13_286, 3_000], [14_000, 13_000, 3_000]]
 }
 
 // Whether a vCPU that uses all of its slices got one that began within its credit and ended past
@@ -204,15 +207,14 @@ type Few = Int where 1 <= it <= 50
 type Weights = List<Few> where 1 <= it.size <= 40
 type Shortest = Int where 1 <= it <= 1_000
 
-test "a busy vCPU gains exactly if a slice outlasts its credit" (
+test "with no spare time, a vCPU gains exactly if a slice outlasts its credit" (
   weights: Weights,
   shortest: Shortest,
-  idle_weight: Few?,
 ) {
-  var guests = weights.map(weight => Guest { weight })
-  if idle_weight is some(weight) { guests.push(Guest { weight, wants: 0s }) }
-
+  guests = weights.map(weight => Guest { weight })
   (before, _) = run(Host { cores: 1 }, 1, guests)
+  expect used(before) == credit(before)
+
   (after, offers) = run(Host { cores: 1, shortest_slice: shortest * 1us }, 1, guests)
   for vcpu in 0..weights.size {
     expect (used(after)[0][vcpu] > used(before)[0][vcpu]) == outlasted_credit(vcpu, after, offers)
