@@ -1,10 +1,5 @@
 # Notes
 
-## Open questions
-1. **What should a vCPU be offered when its cap has less left than the host's shortest slice?** "Let a host set a shortest slice" allows a shorter slice only at the period's end, and doesn't mention caps. But offering the shortest would break the cap (rule 1), and offering nothing would idle a core while the vCPU is ready (rule 5). Those rules outrank the ticket, so it's offered just what its cap has left, and rule 9 has that exception.
-   - The other choice is to count such a vCPU as at its cap. That would remove those short slices too, but it would lose the end of its cap in every period, and a vCPU whose whole cap is below the shortest slice would hardly ever run.
-   - As it stands, the setting changes nothing under fair, where only a cap or the period's end cuts a slice short.
-
 ## Rules that must always hold
 These hold under either policy, unless they name one.
 1. A capped vCPU never uses more than its cap's fraction of a period, rounded down to whole microseconds.
@@ -15,7 +10,7 @@ These hold under either policy, unless they name one.
 6. A vCPU whose action fails is reported and never runs again, and the others carry on.
 7. Under fair on one core, take any two uncapped vCPUs that always use their whole slice and never wait. Neither's total time gets ahead of its proportion to the other's, by weight, by more than one slice, plus one microsecond for each period run.
 8. A vCPU's used time and steal time never add up to more than the period, and no steal is counted while a core is idle.
-9. No slice is offered that's shorter than the host's shortest, unless it runs to the period's end, or is all that the vCPU's cap has left (see the open question).
+9. No slice is offered that's shorter than the host's shortest, unless it runs to the period's end, or is all that the vCPU's cap has left.
 10. A host that doesn't set a shortest slice is scheduled and reported as if there were no such setting.
 11. Under fair, a vCPU's debt is below 0 only after a period that it spent wholly running or kept waiting, so that its used time and steal add up to the period. It's never further below 0 than one slice for each declared vCPU, nor than the time from the run's start to that period's end. For this, a slice that's longer than the period counts as one period.
 12. Debts below 0 change no run under credit, and no run on one core.
@@ -25,6 +20,7 @@ These hold under either policy, unless they name one.
 - Under credit, nothing carries over from one period to the next, and spare time is shared equally.
 - A host's shortest slice is from 1 us, which is the default, up to its slice. Building a host with any other panics.
 - Where a vCPU's credit would cut its slice to less than the shortest, it's offered exactly the shortest, unless its cap or the period runs out sooner. It may then use more than its credit. An action may still use less than the shortest, and is charged just what it reports.
+- A vCPU whose cap has less left than the shortest slice is offered just what's left. So under fair, where only a cap or the period's end cuts a slice short, the setting changes nothing.
 - Under fair, a vCPU's level is its debt plus its used time in this period, divided by its weight, as an exact fraction. Debts start at 0, and a level can be negative. Credit never cuts a slice short.
 - A period's mark is the highest level at which any of its slices began, even one that used nothing or failed, or 0 if it had none or that's below 0. When it ends, each debt becomes the debt plus the used time, less the mark times the weight, rounded down, so -2.5 becomes -3. It stops at the limit in rule 11 if its vCPU spent the whole period running or kept waiting, and otherwise at 0, even if it was below 0 before.
 - That limit counts every declared vCPU, even one that's parked or capped at 0.

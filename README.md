@@ -56,7 +56,7 @@ demo/main.stet has guests that queue for one simulated disk. Run it with `stet r
 
 A `Report` has the figures as data, such as `periods[p][v].used`, `total(v).steal` and `vcpus[v].parking`, and as text in `vcpu_table()`, `period_table(v)` and `core_table()`.
 
-*Steal* is how long a vCPU was ready but had no core, so it leaves out time spent running, waiting, idle, parked or at its cap. A stretch of it doesn't count if it ends in a slice that the action answers as idle. But the part before a period's end always counts, so an idle guest that isn't asked in a period shows steal for it.
+*Steal* is how long a vCPU was ready but had no core, so it leaves out time spent running, waiting, idle, parked or at its cap. A stretch of it doesn't count if it ends in a slice that the action answers as idle. But the part before a period's end always counts, so under either policy, an idle guest that isn't asked in a period shows steal for it.
 
 Choosing each slice looks at every vCPU and core. One simulated minute of 256 vCPUs on 64 cores takes about 5 s, and one simulated second of 2,048 on 256 takes about 2 s. Fair takes about a third longer. A host twice that size takes four times as long.
 
@@ -89,7 +89,7 @@ On one core, busy vCPUs with no cap keep to their weights over a run, to within 
 ## Setting a shortest slice
 A real hypervisor doesn't switch to a guest for a few microseconds. With `Host { cores: 1, shortest_slice: 500us }`, a vCPU whose credit would cut its slice to less than 500 us is offered exactly 500. It may then use more than its credit, and nothing is carried over for that. The setting is from 1 us, which is the default and has no effect, up to the host's `slice`.
 
-- A slice is still shorter if the period ends sooner, **or if the vCPU's cap has less left.** A cap is never broken, and a capped vCPU may still use all of it. So alone on that host, a busy vCPU that's capped at 4% is offered 1,000 us and then 200.
+- A slice is still shorter if the period ends sooner, **or if the vCPU's cap has less left.** It's then offered just what's left, so capped guests can still get slivers. Alone on that host, a busy vCPU that's capped at 4% is offered 1,000 us and then 200, and one that's capped at 1,001/30,000 is offered 1,000 and then 1.
 - The limit is on what's offered. An action may use less, or nothing, and is charged just what it reports.
 - Under fair the setting is accepted but changes nothing, since only a cap or the period's end cuts a slice short there.
 

@@ -123,12 +123,18 @@ test "a shortest slice is from 1 us up to the host's slice" {
   expect not is_accepted(0us) and not is_accepted(1_001us) and not is_accepted(-1us)
 }
 
-// The next three are about the open question in NOTES.md.
 test "a vCPU gets the last of its cap, even if that's less than the shortest slice" {
   host = Host { cores: 1, policy: each(Policy.all), shortest_slice: 500us }
   (report, offers) = run(host, 2, [Guest { weight: 1, cap: Cap.percent(4) }])
   expect offers.map(offer => offer.length) == [1_000, 200, 1_000, 200]
   expect used(report) == [[1_200], [1_200]] and steal(report) == [[0], [0]]
+}
+
+test "a capped vCPU can still get a sliver" {
+  host = Host { cores: 1, policy: each(Policy.all), shortest_slice: 500us }
+  (_, offers) =
+    run(host, 1, [Guest { weight: 1, cap: Cap { numerator: 1_001, denominator: 30_000 } }])
+  expect offers.map(offer => offer.length) == [1_000, 1]
 }
 
 test "a vCPU whose whole cap is less than the shortest slice still runs" {
