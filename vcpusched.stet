@@ -331,6 +331,8 @@ fn run_periods(edit state: Machine, host: Host, periods: Count, vcpus: [Vcpu]) -
 
     // So do the limits on each period's figures.
     invariant every p, earlier in usage { is_possible_usage(earlier, stakes_in(p, rows), period) }
+
+    // And so do the caps, and the sum of each period's credits.
     invariant every earlier in usage { is_sound_period(earlier, caps, host.cores, period) }
     invariant every p, earlier in usage {
       is_usage_between(earlier, p * period, (p + 1) * period, state.history)
