@@ -13,7 +13,7 @@ These hold under either policy, unless they name one.
 9. No slice is offered that's shorter than the host's shortest, unless it runs to the period's end, or is all that the vCPU's cap has left.
 10. A host that doesn't set a shortest slice is scheduled and reported as if there were no such setting.
 11. Under fair, a vCPU's debt is below 0 only after a period that it spent wholly running or kept waiting, so that its used time and steal add up to the period. It's never further below 0 than one slice for each declared vCPU, nor than the time from the run's start to that period's end. For this, a slice that's longer than the period counts as one period.
-12. Debts below 0 change no run under credit, and no run on one core.
+12. Under credit, and on one core, no debt is ever below 0.
 
 ## Other rules
 - A host's policy is credit unless it chooses fair. Credits are handed out and reported under both.

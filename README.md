@@ -78,10 +78,10 @@ Weights decide the credits exactly, but a busy vCPU isn't sure to get the time t
 - Credit that one vCPU can't use is shared equally among the others. On two cores, weights of 1,000, 100 and 1 use 30, 18 and 12 ms.
 
 ### Where fair departs from the weights
-On one core, busy vCPUs with no cap keep to their weights over a run, to within the bound that's proved below. A single period can be uneven. On several cores no bound is proved, but when every vCPU is busy and has no cap, tests find each within about one slice per declared vCPU of its share over a run, with long slices too. These departures remain.
+On one core, busy vCPUs with no cap keep to their weights over a run, to within the bound that's proved below. A single period can be uneven. On several cores no bound is proved, but when every vCPU is busy and has no cap, tests find that each stays close to its share over a run, with long slices too. It's within one slice, plus a microsecond for each period, times the number of vCPUs. These departures remain.
 - A vCPU can't use more than one core, however heavy it is. On two cores, weights of 10, 3 and 1 get 100%, 75% and 25% of a core, so only the last two are in proportion.
 - A heavy guest can fall behind before it has a head start, and that time isn't made up. On two cores with `slice: 30ms`, weights of 1, 1, 1 and 4 give the last nothing in period 0, and a whole core from then on.
-- **A heavy guest that waits, or reaches its cap, loses its head start,** and beside many light guests it can get far less than under credit. Take one of weight 60, declared after 60 busy ones of weight 1, on two cores for 100 periods. If it's busy, it gets 99% of a core. If it waits 1 ms after each slice, it gets 17.9%, where credit gives it 50%. If it's busy but capped at 90%, it gets 79.2%, where credit gives it 90%.
+- **A heavy guest loses its head start in any period that it spends partly waiting or at its cap,** and beside many light guests it can get far less than under credit. Take one of weight 60, declared after 60 busy ones of weight 1, on two cores for 100 periods. If it's busy, it gets 99% of a core. If it waits 1 ms after each slice, it gets 17.9%, where credit gives it 50%. If it's busy but capped at 90%, it gets 79.2%, where credit gives it 90%.
 - While there's a core for each ready vCPU, weights make no difference. Alone on two cores, weights of 1 and 3 both get 100%.
 - That time is only partly paid back, since a light vCPU that runs on a spare core raises the mark, which writes off its debt. On two cores, beside two guests of weight 12 that are capped at 50%, weights of 1 and 3 get 36.7% and 63.2%, and not 25% and 75%. The capped ones finish early in each period, and leave them a core each.
 - A heavy guest that ran beside a lighter one on a spare core gets a limited head start when others wake. Say that weights of 1 and 2 have two cores to themselves for 10 periods, and then two more guests of weight 2 wake. The heavy one starts 4 ms ahead, which is a slice for each of the four. In that period it uses 20 ms, and the two that woke use 16 each.
@@ -96,7 +96,7 @@ A real hypervisor doesn't switch to a guest for a few microseconds. With `Host {
 ### Who gains and who loses
 Under credit, that depends on the whole host, so run yours with and without the setting. In both tables the vCPUs share one core, and times are microseconds in each period.
 
-**If every vCPU is busy and has no cap,** there's no spare time, and without the setting each uses just its credit. With it, a vCPU on one core gains exactly if it gets a slice that's longer than the credit that it has left. The period then ends before some others have spent theirs, and they lose. A light vCPU can be either.
+**On one core, if every vCPU is busy and has no cap,** there's no spare time, and without the setting each uses just its credit. With it, a vCPU gains exactly if it gets a slice that's longer than the credit that it has left. The period then ends before some others have spent theirs, and they lose. A light vCPU can gain or lose.
 
 | Weights | Shortest slice | Used without it | Used with it |
 |-|-:|-|-|
