@@ -1,12 +1,11 @@
 import tasks
+import ./tests/helpers { all_busy, busy, compute }
 
-const one_core = Host { cores: 1, period: 10ms }
-
-fn busy(slice: TimeSlice) -> Outcome { Outcome { used: slice.length } }
+const short_periods = Host { cores: 1, period: 10ms }
 
 fn fails_from(slice: TimeSlice, start: Duration) -> Outcome fails Fault {
   if slice.start >= start { fail Fault { reason: "bad sector" } }
-  busy(slice)
+  compute(slice)
 }
 
 fn used_by(report: Report, vcpu: Size) -> List<Duration> {
@@ -15,9 +14,9 @@ fn used_by(report: Report, vcpu: Size) -> List<Duration> {
 
 test "busy vCPUs share the cores by weight, up to their caps" {
   report = run(Host { cores: 2 }, 10, () => [
-    Vcpu { name: "web", weight: 2, work: busy },
-    Vcpu { name: "db", weight: 2, work: busy },
-    Vcpu { name: "batch", weight: 2, cap: Cap.percent(20), work: busy },
+    Vcpu { name: "web", weight: 2, work: compute },
+    Vcpu { name: "db", weight: 2, work: compute },
+    Vcpu { name: "batch", weight: 2, cap: Cap.percent(20), work: compute },
   ])
 
   expect report.vcpus.map(vcpu => vcpu.name) == ["web", "db", "batch"]
@@ -29,7 +28,7 @@ test "busy vCPUs share the cores by weight, up to their caps" {
 
 // The credit and use of busy vCPUs with these weights, in the last of 10 periods.
 fn last_usage(host: Host, weights: [Weight]) -> List<Usage> {
-  report = run(host, 10, () => weights.map(weight => Vcpu { name: "busy", weight, work: busy }))
+  report = run(host, 10, () => all_busy(weights))
   report.periods[9]
 }
 
@@ -56,9 +55,9 @@ test "time that a vCPU can't use is shared equally, and not by weight" {
 }
 
 test "a vCPU whose action fails is parked, and the others carry on" {
-  report = run(one_core, 3, () => [
+  report = run(short_periods, 3, () => [
     Vcpu { name: "flaky", weight: 1, work: fails_from(_, 12ms) },
-    Vcpu { name: "steady", weight: 1, work: busy },
+    busy(1),
   ])
 
   expect report.vcpus[0].parking == Parking { period: 1, at: 12ms, cause: :failed("bad sector") }
@@ -68,12 +67,12 @@ test "a vCPU whose action fails is parked, and the others carry on" {
 }
 
 test "the run ends with the period in which the last vCPU is parked" {
-  report = run(one_core, 5, () => [Vcpu { name: "a", weight: 1, work: fails_from(_, 12ms) }])
+  report = run(short_periods, 5, () => [Vcpu { name: "a", weight: 1, work: fails_from(_, 12ms) }])
   expect used_by(report, 0) == [10ms, 2ms]
 }
 
 test "an action that reports more than its slice can't break its cap" {
-  report = run(one_core, 2, () => [
+  report = run(short_periods, 2, () => [
     Vcpu { name: "greedy", weight: 1, cap: Cap.percent(5), work: _ => Outcome { used: 501us } },
   ])
 
@@ -83,22 +82,22 @@ test "an action that reports more than its slice can't break its cap" {
 
 test "an action that reports a negative time is parked, and earns nothing by it" {
   outcome = each(Outcome { used: -1us }, Outcome { used: 1ms, wait: -1us })
-  report = run(one_core, 2, () => [Vcpu { name: "a", weight: 1, work: _ => outcome }])
+  report = run(short_periods, 2, () => [Vcpu { name: "a", weight: 1, work: _ => outcome }])
   expect used_by(report, 0) == [0s]
   expect report.vcpus[0].parking?.cause == :negative_time(-1us)
 }
 
 test "a vCPU that waits for a disk leaves its core to the others" {
-  report = run(one_core, 2, () => [
+  report = run(short_periods, 2, () => [
     Vcpu { name: "reader", weight: 1, work: _ => Outcome { used: 1ms, wait: 13ms } },
-    Vcpu { name: "steady", weight: 1, work: busy },
+    busy(1),
   ])
 
   expect used_by(report, 0) == [1ms, 1ms] and used_by(report, 1) == [9ms, 9ms]
 }
 
 test "a vCPU can wait for ever" {
-  report = run(one_core, 2, () => [
+  report = run(short_periods, 2, () => [
     Vcpu { name: "a", weight: 1, work: _ => Outcome { used: 1ms, wait: forever } },
   ])
 
@@ -106,7 +105,7 @@ test "a vCPU can wait for ever" {
 }
 
 test "each vCPU of a large host runs its own action" {
-  report = run(one_core, 1, () => List.filled_by(1_100, i => Vcpu {
+  report = run(short_periods, 1, () => List.filled_by(1_100, i => Vcpu {
     name: "{i}",
     weight: 1,
     work: _ => fail Fault { reason: "{i}" },
@@ -116,13 +115,13 @@ test "each vCPU of a large host runs its own action" {
 }
 
 test "the time that an action really waits isn't simulated time" {
-  report = run(one_core, 1, () => [
+  report = run(short_periods, 1, () => [
     Vcpu {
       name: "a",
       weight: 1,
       work: slice => {
         _ = tasks.sleep(1m)
-        busy(slice)
+        compute(slice)
       },
     },
   ])
@@ -130,37 +129,35 @@ test "the time that an action really waits isn't simulated time" {
   expect used_by(report, 0) == [10ms]
 }
 
-test "a run needs a vCPU" { expect run(one_core, 1, () => []) fails :no_vcpus }
+test "a run needs a vCPU" { expect run(short_periods, 1, () => []) fails :no_vcpus }
 
 test "a run may have all the core time that a Duration holds, and no more" {
   host = Host { cores: 2, period: (1 << 58) * 1us, slice: forever }
-  report = run(host, 2, () => [Vcpu { name: "a", weight: 1, work: busy }])
+  report = run(host, 2, () => [busy(1)])
   expect report.total(0) == Usage { credit: (1 << 60) * 1us, used: (1 << 59) * 1us, steal: 0s }
-  expect run(host, 3, () => [Vcpu { name: "a", weight: 1, work: busy }]) fails :too_long
+  expect run(host, 3, () => [busy(1)]) fails :too_long
 }
 
 fn reads_slowly(slice: TimeSlice) -> Outcome fails Fault {
   if tasks.sleep(1s) is not :woke { fail Fault { reason: "interrupted" } }
-  busy(slice)
+  compute(slice)
 }
 
 test "a deadline ends the run, and isn't blamed on a vCPU" {
   expect tasks.limit_waits(2500ms, () => {
-    run(one_core, 1, () => [Vcpu { name: "a", weight: 1, work: reads_slowly }])
+    run(short_periods, 1, () => [Vcpu { name: "a", weight: 1, work: reads_slowly }])
   }) fails :canceled
 }
 
-fn never_runs() -> Vcpu {
-  Vcpu { name: "a", weight: 1, cap: Cap.percent(0), work: busy }
-}
-
 test "a run that's already canceled fails, even if no vCPU would ever run" {
-  expect tasks.limit_waits(0s, () => run(one_core, 1, () => [never_runs()])) fails :canceled
+  expect tasks.limit_waits(0s, () => run(short_periods, 1, () => [
+    busy(1, Cap.percent(0)),
+  ])) fails :canceled
 }
 
 test "a cancel ends a long stretch of periods in which nothing runs" {
   expect tasks.cancel_when(
-    () => run(one_core, 100_000, () => [never_runs()]),
+    () => run(short_periods, 100_000, () => [busy(1, Cap.percent(0))]),
     // This lets the run get past its first periods.
     () => for _ in 0..5 { _ = tasks.sleep(0s) },
   ) fails :canceled
@@ -181,7 +178,7 @@ fn counted_read(slice: TimeSlice) -> Outcome fails Fault {
 test "no action is called after a cancel" with Calls = CallCount {} {
   (deadline, calls) = each((0s, 0), (2500ms, 3))
   expect tasks.limit_waits(deadline, () => {
-    run(one_core, 2, () => [
+    run(short_periods, 2, () => [
       Vcpu { name: "a", weight: 1, work: counted_read },
       Vcpu { name: "b", weight: 1, work: counted_read },
     ])

@@ -3,6 +3,7 @@
 import sim
 import tasks
 import vcpusched { Cap, Fault, Host, Outcome, Report, TimeSlice, Vcpu }
+import ./helpers { busy, compute }
 
 port Storage {
   read(guest: Str) within 1s -> done | bad_sector
@@ -37,7 +38,7 @@ fn read_block(slice: TimeSlice, run: Int, guest: Str) -> Outcome fails Fault {
 
 fn run_guests(run: Int) -> Report {
   vcpusched.run(Host { cores: 2, period: 4ms }, 2, () => [
-    Vcpu { name: "steady", weight: 1, work: slice => Outcome { used: slice.length } },
+    busy(1),
     Vcpu { name: "unlucky", weight: 1, work: slice => read_block(slice, run, "unlucky") },
     Vcpu {
       name: "capped",
@@ -69,7 +70,7 @@ test "whatever a disk does, a vCPU is parked exactly when its action fails" {
 
 fn has_a_bug(slice: TimeSlice) -> Outcome {
   if slice.period == 1 { panic("a bug in a guest") }
-  Outcome { used: slice.length }
+  compute(slice)
 }
 
 // README.md gives this way to have a panic park one vCPU.
@@ -83,7 +84,7 @@ test "an action that contains its panic is parked, and the others carry on" {
   sim.allow_panics(1)
   report = vcpusched.run(Host { cores: 1, period: 4ms }, 3, () => [
     Vcpu { name: "buggy", weight: 1, work: contained },
-    Vcpu { name: "steady", weight: 1, work: slice => Outcome { used: slice.length } },
+    busy(1),
   ])
 
   expect report.vcpus[0].parking?.at == 4ms

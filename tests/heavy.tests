@@ -1,48 +1,36 @@
 // Heavy guests under fair on several cores. Times are in microseconds.
 
 import random
-import vcpusched { Cap, Host, Outcome, Policy, Report, TimeSlice, Vcpu, Weight }
-
-const two_cores = Host { cores: 2, policy: :fair }
-
-fn compute(slice: TimeSlice) -> Outcome { Outcome { used: slice.length } }
-
-fn busy(weights: [Weight]) -> List<Vcpu> {
-  weights.map(weight => Vcpu { name: "busy", weight, work: compute })
-}
-
-fn total_used(report: Report) -> List<Int> {
-  List.filled_by(report.vcpus.size, vcpu => report.total(vcpu).used.micros())
-}
+import vcpusched { Cap, Host, Outcome, Policy, Vcpu, Weight }
+import ./helpers { all_busy, busy, total_used, two_fair_cores, wakes_late }
 
 test "a heavy guest gets a whole core, even if a slice is a whole period" {
   heavy: Weight = each(4, 1_000)
-  report = vcpusched.run(Host { ..two_cores, slice: 30ms }, 1_000, () => busy([1, 1, 1, heavy]))
+  report =
+    vcpusched.run(Host { ..two_fair_cores, slice: 30ms }, 1_000, () => all_busy([1, 1, 1, heavy]))
   expect total_used(report) == [10_020_000, 10_020_000, 9_990_000, 29_970_000]
   expect report.periods.map(usage => usage[3].used) == [0ms] + List.filled(999, 30ms)
 }
 
 test "with long slices, each guest gets the share of its weight" {
-  report = vcpusched.run(Host { ..two_cores, slice: 10ms }, 1_000, () => busy([1, 1, 2, 4]))
+  report =
+    vcpusched.run(Host { ..two_fair_cores, slice: 10ms }, 1_000, () => all_busy([1, 1, 2, 4]))
   expect total_used(report) == [7_510_000, 7_500_000, 15_000_000, 29_990_000]
 }
 
 test "a heavy guest gets a whole core beside many light ones" {
-  report = vcpusched.run(two_cores, 100, () => busy(List.filled(60, Weight(1)) + [Weight(60)]))
+  report =
+    vcpusched.run(two_fair_cores, 100, () => all_busy(List.filled(60, Weight(1)) + [Weight(60)]))
   used = total_used(report)
   expect used[60] == 2_970_000
   expect used[..60].all(time => time == 50_000 or time == 51_000)
 }
 
-fn wake_late(slice: TimeSlice) -> Outcome {
-  Outcome { used: if slice.period < 10 { 0s } else { slice.length } }
-}
-
 // Two guests have a core each until two more wake in period 10, and this is what they use in it.
 // The second waits for `wait` after its first slice of period 9.
 fn used_once_others_wake(wait: Duration) -> List<Int> {
-  report = vcpusched.run(two_cores, 11, () => [
-    Vcpu { name: "light", weight: 1, work: compute },
+  report = vcpusched.run(two_fair_cores, 11, () => [
+    busy(1),
     Vcpu {
       name: "heavy",
       weight: 2,
@@ -51,8 +39,8 @@ fn used_once_others_wake(wait: Duration) -> List<Int> {
         wait: if slice.start == 270ms { wait } else { 0s },
       },
     },
-    Vcpu { name: "late", weight: 2, work: wake_late },
-    Vcpu { name: "late", weight: 2, work: wake_late },
+    wakes_late(2),
+    wakes_late(2),
   ])
 
   report.periods[10].map(usage => usage.used.micros())
@@ -67,14 +55,9 @@ test "a guest loses its head start by waiting" {
 }
 
 test "nothing overflows at the largest weight, with more slices of head start than an Int holds" {
-  host = Host { ..two_cores, period: (1 << 58) * 1us, slice: (1 << 56) * 1us }
+  host = Host { ..two_fair_cores, period: (1 << 58) * 1us, slice: (1 << 56) * 1us }
   report = vcpusched.run(host, 2, () => {
-    busy([1, Int.max_value()]) + List.filled_by(200, _ => Vcpu {
-      name: "off",
-      weight: 1,
-      cap: Cap.percent(0),
-      work: compute,
-    })
+    all_busy([1, Int.max_value()]) + List.filled_by(200, _ => busy(1, Cap.percent(0)))
   })
 
   expect total_used(report) == [1 << 59, 1 << 59] + List.filled(200, 0)
@@ -104,7 +87,7 @@ test "over a long run, each busy guest gets the time that its weight is due" (se
   for _ in 0..1 + rng.below(12) { weights.push(1 + rng.below([2, 10, 1_000][rng.below(3)])) }
 
   periods = 100
-  report = vcpusched.run(Host { cores, slice, policy: :fair }, periods, () => busy(weights))
+  report = vcpusched.run(Host { cores, slice, policy: :fair }, periods, () => all_busy(weights))
 
   // Each guest may be a slice out of turn, and lose a microsecond to rounding in each period.
   margin = weights.size * (min(slice, report.period).micros() + periods)
@@ -115,7 +98,7 @@ test "over a long run, each busy guest gets the time that its weight is due" (se
 // The rest are cases that README.md gives under "Where fair departs from the weights".
 fn used_beside_light_guests(policy: Policy, cap: Cap?, wait: Duration) -> Duration {
   report = vcpusched.run(Host { cores: 2, policy }, 100, () => {
-    busy(List.filled(60, Weight(1))) + [
+    all_busy(List.filled(60, Weight(1))) + [
       Vcpu { name: "heavy", weight: 60, cap, work: slice => Outcome { used: slice.length, wait } },
     ]
   })

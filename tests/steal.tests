@@ -1,8 +1,7 @@
 // Which of a vCPU's time counts as steal.
 
 import vcpusched { Cap, Fault, Host, Outcome, Report, TimeSlice, Vcpu }
-
-fn busy(slice: TimeSlice) -> Outcome { Outcome { used: slice.length } }
+import ./helpers { busy, one_core }
 
 fn steal_of(report: Report, vcpu: Size) -> List<Duration> {
   report.periods.map(usage => usage[vcpu].steal)
@@ -10,8 +9,8 @@ fn steal_of(report: Report, vcpu: Size) -> List<Duration> {
 
 // A vCPU gets its first slice after 1 ms, and gives this answer, or fails if it's none.
 fn steal_before(answer: Outcome?) -> Duration {
-  report = vcpusched.run(Host { cores: 1 }, 1, () => [
-    Vcpu { name: "first", weight: 1, work: busy },
+  report = vcpusched.run(one_core, 1, () => [
+    busy(1),
     Vcpu { name: "second", weight: 1, work: _ => answer else fail Fault { reason: "crashed" } },
   ])
 
@@ -32,9 +31,9 @@ test "the wait for a slice that parks the vCPU is steal, and the time after it i
 
 test "time at a cap isn't steal" {
   report = vcpusched.run(Host { cores: 1, period: 10ms }, 2, () => [
-    Vcpu { name: "busy", weight: 1, work: busy },
-    Vcpu { name: "capped", weight: 1, cap: Cap.percent(20), work: busy },
-    Vcpu { name: "barred", weight: 1, cap: Cap.percent(0), work: busy },
+    busy(1),
+    busy(1, Cap.percent(20)),
+    busy(1, Cap.percent(0)),
   ])
 
   expect steal_of(report, 1) == [2ms, 2ms] and steal_of(report, 2) == [0s, 0s]
@@ -47,7 +46,7 @@ fn reads_once(slice: TimeSlice) -> Outcome {
 
 test "steal up to a period's end counts, even if the next slice is idle" {
   report = vcpusched.run(Host { cores: 1, period: 10ms, slice: 5ms }, 2, () => [
-    Vcpu { name: "busy", weight: 1, work: busy },
+    busy(1),
     Vcpu { name: "reader", weight: 1, work: reads_once },
   ])
 
