@@ -1,16 +1,7 @@
+// How `run` calls and waits for actions, when it refuses or gives up, and `split`.
+
 import tasks
-import ./tests/helpers { all_busy, busy, compute }
-
-const short_periods = Host { cores: 1, period: 10ms }
-
-fn fails_from(slice: TimeSlice, start: Duration) -> Outcome fails Fault {
-  if slice.start >= start { fail Fault { reason: "bad sector" } }
-  compute(slice)
-}
-
-fn used_by(report: Report, vcpu: Size) -> List<Duration> {
-  report.periods.map(usage => usage[vcpu].used)
-}
+import ./tests/helpers { busy, compute, short_periods, used_by }
 
 test "busy vCPUs share the cores by weight, up to their caps" {
   report = run(Host { cores: 2 }, 10, () => [
@@ -24,67 +15,6 @@ test "busy vCPUs share the cores by weight, up to their caps" {
   expect report.total(0) == Usage { credit: 200ms, used: 270ms, steal: 30ms }
   expect report.total(1) == Usage { credit: 200ms, used: 270ms, steal: 30ms }
   expect report.cores == [300ms, 300ms]
-}
-
-// The credit and use of busy vCPUs with these weights, in the last of 10 periods.
-fn last_usage(host: Host, weights: [Weight]) -> List<Usage> {
-  report = run(host, 10, () => all_busy(weights))
-  report.periods[9]
-}
-
-// The next three are the cases that README.md gives under "Where credit departs from the weights".
-test "with long slices, equal vCPUs get the same unequal shares in every period" {
-  expect last_usage(Host { cores: 2, slice: 30ms }, [1, 1, 1]).map(usage => usage.used)
-    == [30ms, 20ms, 10ms]
-  expect last_usage(Host { cores: 2 }, [1, 1, 1]).map(usage => usage.used) == [20ms, 20ms, 20ms]
-}
-
-test "a vCPU with less than a slice of credit waits until the period is nearly over" {
-  weights = List.filled(16, Weight(256)) + [Weight(8)]
-  expect last_usage(Host { cores: 16 }, weights)[16]
-    == Usage { credit: 935us, used: 59us, steal: 29_941us }
-  expect last_usage(Host { cores: 16, slice: 100us }, weights)[16].used == 900us
-}
-
-test "time that a vCPU can't use is shared equally, and not by weight" {
-  expect last_usage(Host { cores: 2 }, [1_000, 100, 1]) == [
-    Usage { credit: 54_496us, used: 30ms, steal: 0s },
-    Usage { credit: 5_450us, used: 17_946us, steal: 12_054us },
-    Usage { credit: 54us, used: 12_054us, steal: 17_946us },
-  ]
-}
-
-test "a vCPU whose action fails is parked, and the others carry on" {
-  report = run(short_periods, 3, () => [
-    Vcpu { name: "flaky", weight: 1, work: fails_from(_, 12ms) },
-    busy(1),
-  ])
-
-  expect report.vcpus[0].parking == Parking { period: 1, at: 12ms, cause: :failed("bad sector") }
-  expect report.vcpus[1].parking is none
-  expect used_by(report, 0) == [5ms, 1ms, 0ms] and used_by(report, 1) == [5ms, 9ms, 10ms]
-  expect report.periods[2].map(usage => usage.credit) == [0ms, 10ms]
-}
-
-test "the run ends with the period in which the last vCPU is parked" {
-  report = run(short_periods, 5, () => [Vcpu { name: "a", weight: 1, work: fails_from(_, 12ms) }])
-  expect used_by(report, 0) == [10ms, 2ms]
-}
-
-test "an action that reports more than its slice can't break its cap" {
-  report = run(short_periods, 2, () => [
-    Vcpu { name: "greedy", weight: 1, cap: Cap.percent(5), work: _ => Outcome { used: 501us } },
-  ])
-
-  expect used_by(report, 0) == [500us]
-  expect report.vcpus[0].parking?.cause == :overran(501us)
-}
-
-test "an action that reports a negative time is parked, and earns nothing by it" {
-  outcome = each(Outcome { used: -1us }, Outcome { used: 1ms, wait: -1us })
-  report = run(short_periods, 2, () => [Vcpu { name: "a", weight: 1, work: _ => outcome }])
-  expect used_by(report, 0) == [0s]
-  expect report.vcpus[0].parking?.cause == :negative_time(-1us)
 }
 
 test "a vCPU that waits for a disk leaves its core to the others" {

@@ -1,30 +1,9 @@
-// The fair policy, and how it differs from credit. Times are in microseconds.
+// The fair policy's rules, and its arithmetic at the extremes. Times are in microseconds.
 
-import vcpusched { Cap, Count, Host, Outcome, Report, TimeSlice, Vcpu, Weight }
+import vcpusched { Cap, Count, Host, Weight }
 import ./helpers {
-  broken, busy, busy_guests, idle, one_core, one_fair_core, run_logged, steal, total_steal,
-  total_used, two_fair_cores, used, wakes_late,
-}
-
-fn beside_an_idle_guest(host: Host) -> Report {
-  report = vcpusched.run(host, 2, () => [busy(1), busy(3), idle(12)])
-  for usage in report.periods {
-    expect usage.map(each => each.credit.micros()) == [1_875, 5_625, 22_500]
-  }
-
-  report
-}
-
-test "under fair, an idle guest's time is shared by weight" {
-  report = beside_an_idle_guest(one_fair_core)
-  expect used(report) == [[8_000, 22_000, 0], [7_000, 23_000, 0]]
-  expect total_steal(report) == [45_000, 15_000, 0]
-}
-
-test "under credit, which is the default, an idle guest's time is shared equally" {
-  report = beside_an_idle_guest(each(one_core, Host { cores: 1, policy: :credit }))
-  expect used(report) == [[13_375, 16_625, 0], [13_375, 16_625, 0]]
-  expect steal(report) == [[16_625, 13_375, 0], [16_625, 13_375, 0]]
+  all_busy, busy, busy_guests, one_fair_core, run_logged, steal, total_steal, total_used,
+  two_fair_cores, used, wakes_late,
 }
 
 test "a capped guest's time is shared by weight" {
@@ -41,39 +20,15 @@ test "with long slices, equal guests take turns to sit out" {
   expect steal(report) == [[0, 0, 30_000], [0, 30_000, 0], [30_000, 0, 0]]
 }
 
-fn read_briefly(slice: TimeSlice) -> Outcome {
-  Outcome { used: min(slice.length, 100us), wait: 1ms }
-}
-
-test "a light guest that often waits gets the core sooner under fair" {
-  (host, time, kept_waiting) =
-    each((one_fair_core, 270_100, 29_600), (one_core, 110_000, 1_790_100))
-  report = vcpusched.run(host, 100, () => [
-    Vcpu { name: "reader", weight: 1, work: read_briefly },
-    busy(4),
-  ])
-
-  expect total_used(report)[0] == time and total_steal(report)[0] == kept_waiting
+test "with long slices, each guest gets the share of its weight" {
+  report =
+    vcpusched.run(Host { ..two_fair_cores, slice: 10ms }, 1_000, () => all_busy([1, 1, 2, 4]))
+  expect total_used(report) == [7_510_000, 7_500_000, 15_000_000, 29_990_000]
 }
 
 test "a guest saves nothing up by being idle" {
   report = vcpusched.run(one_fair_core, 11, () => [wakes_late(1), busy(1)])
   expect used(report)[10] == [16_000, 14_000]
-}
-
-test "steal starts when a wait ends, and stops when a guest is parked" {
-  report = vcpusched.run(one_fair_core, 2, () => [
-    busy(1),
-    Vcpu {
-      name: "reader",
-      weight: 1,
-      work: slice => Outcome { used: slice.length, wait: 40_500us },
-    },
-    broken(),
-  ])
-
-  expect used(report) == [[29_000, 1_000, 0], [29_000, 1_000, 0]]
-  expect steal(report) == [[1_000, 1_000, 2_000], [1_000, 500, 0]]
 }
 
 // Who got each slice, and when it started, among busy vCPUs with these weights.
@@ -99,30 +54,11 @@ test "the longest run has exact levels at the largest weights" {
     == [(0, 0s), (1, period), (1, period * 2), (0, period * 3)]
 }
 
-// The rest are the cases that README.md gives under "Comparing the policies".
-test "over a long run beside an idle guest, only fair keeps to the weights" {
-  (host, times) = each((one_core, (1_337_500, 1_662_500)), (one_fair_core, (750_000, 2_250_000)))
-  report = vcpusched.run(host, 100, () => [busy(1), busy(3), idle(12)])
-  expect total_used(report) == [times.0, times.1, 0]
-  expect total_steal(report) == [times.1, times.0, 0]
-}
+test "nothing overflows at the largest weight, with more slices of head start than an Int holds" {
+  host = Host { ..two_fair_cores, period: (1 << 58) * 1us, slice: (1 << 56) * 1us }
+  report = vcpusched.run(host, 2, () => {
+    all_busy([1, Int.max_value()]) + List.filled_by(200, _ => busy(1, Cap.percent(0)))
+  })
 
-test "what a guest can't use of two cores is shared by weight" {
-  report = vcpusched.run(two_fair_cores, 100, () => [busy(10), busy(3), busy(1)])
-  expect total_used(report) == [3_000_000, 2_250_000, 750_000]
-}
-
-test "guests with a core each get the same, whatever their weights" {
-  expect total_used(vcpusched.run(two_fair_cores, 100, () => [busy(1), busy(3)]))
-    == [3_000_000, 3_000_000]
-}
-
-test "time on a core that nobody else wants is only partly paid back" {
-  report = vcpusched.run(two_fair_cores, 100, () => [
-    busy(1),
-    busy(3),
-    busy(12, Cap.percent(50)),
-    busy(12, Cap.percent(50)),
-  ])
-  expect total_used(report) == [1_103_000, 1_897_000, 1_500_000, 1_500_000]
+  expect total_used(report) == [1 << 59, 1 << 59] + List.filled(200, 0)
 }

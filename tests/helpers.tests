@@ -4,6 +4,7 @@
 import vcpusched { Cap, Count, Fault, Host, Outcome, Report, TimeSlice, Vcpu, Weight }
 
 pub const one_core = Host { cores: 1 }
+pub const short_periods = Host { cores: 1, period: 10ms }
 pub const one_fair_core = Host { cores: 1, policy: :fair }
 pub const two_fair_cores = Host { cores: 2, policy: :fair }
 
@@ -55,6 +56,15 @@ pub fn total_used(report: Report) -> List<Int> {
 
 pub fn total_steal(report: Report) -> List<Int> {
   List.filled_by(report.vcpus.size, vcpu => report.total(vcpu).steal.micros())
+}
+
+// These give one vCPU's time in each period.
+pub fn used_by(report: Report, vcpu: Size) -> List<Duration> {
+  report.periods.map(usage => usage[vcpu].used)
+}
+
+pub fn steal_of(report: Report, vcpu: Size) -> List<Duration> {
+  report.periods.map(usage => usage[vcpu].steal)
 }
 
 // A slice that an action was offered, in microseconds.

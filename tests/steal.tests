@@ -1,11 +1,7 @@
 // Which of a vCPU's time counts as steal.
 
-import vcpusched { Cap, Fault, Host, Outcome, Report, TimeSlice, Vcpu }
-import ./helpers { busy, one_core }
-
-fn steal_of(report: Report, vcpu: Size) -> List<Duration> {
-  report.periods.map(usage => usage[vcpu].steal)
-}
+import vcpusched { Cap, Fault, Host, Outcome, TimeSlice, Vcpu }
+import ./helpers { broken, busy, one_core, one_fair_core, short_periods, steal, steal_of, used }
 
 // A vCPU gets its first slice after 1 ms, and gives this answer, or fails if it's none.
 fn steal_before(answer: Outcome?) -> Duration {
@@ -29,8 +25,23 @@ test "the wait for a slice that parks the vCPU is steal, and the time after it i
   expect steal_before(Outcome { used: 0s, wait: -1us }) == 1ms
 }
 
+test "steal starts when a wait ends, and stops when a guest is parked" {
+  report = vcpusched.run(one_fair_core, 2, () => [
+    busy(1),
+    Vcpu {
+      name: "reader",
+      weight: 1,
+      work: slice => Outcome { used: slice.length, wait: 40_500us },
+    },
+    broken(),
+  ])
+
+  expect used(report) == [[29_000, 1_000, 0], [29_000, 1_000, 0]]
+  expect steal(report) == [[1_000, 1_000, 2_000], [1_000, 500, 0]]
+}
+
 test "time at a cap isn't steal" {
-  report = vcpusched.run(Host { cores: 1, period: 10ms }, 2, () => [
+  report = vcpusched.run(short_periods, 2, () => [
     busy(1),
     busy(1, Cap.percent(20)),
     busy(1, Cap.percent(0)),
