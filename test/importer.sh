@@ -3,16 +3,8 @@
 # claim on `run` for its own actions, of which one reports any times at all, and one starts a run.
 set -eu
 
-package=$PWD
-folder=$(mktemp -d)
-trap 'rm -rf "$folder"' EXIT
-cd "$folder"
+. test/support/new_program.sh
 
-head -n 1 "$package/package.stet" > package.stet
-stet add "$package" local/vcpusched
-echo '  may use tasks' >> package.stet
-
-mkdir src
 cat > src/main.stet <<'END'
 import local/vcpusched { Cap, Fault, Host, Outcome, Report, RunError, TimeSlice, Vcpu }
 

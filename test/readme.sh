@@ -2,15 +2,7 @@
 # Builds README.md's first example in a new program, with panics contained as README.md says.
 set -eu
 
-package=$PWD
-folder=$(mktemp -d)
-trap 'rm -rf "$folder"' EXIT
-cd "$folder"
-
-head -n 1 "$package/package.stet" > package.stet
-stet add "$package" local/vcpusched
-echo '  may use tasks' >> package.stet
-mkdir src
+. test/support/new_program.sh
 
 # Prints README.md's first block in a language.
 block() {
