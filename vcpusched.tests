@@ -17,6 +17,22 @@ test "busy vCPUs share the cores by weight, up to their caps" {
   expect report.cores == [300ms, 300ms]
 }
 
+test "vCPUs with the same name each have a row, and a core each up to their caps" {
+  report = run(Host { cores: 3 }, 2, () => [
+    busy(1, Cap.percent(0)),
+    busy(1, Cap { numerator: 1, denominator: 3 }),
+    busy(1, Cap.percent(100)),
+  ])
+
+  expect report.vcpu_table().lines() == [
+    "vCPU  weight     cap  credit us  used us  steal us    load  peak us  parked",
+    "busy       1    0.0%     60,000        0         0    0.0%        0  -",
+    "busy       1   33.3%     60,000   20,000         0   33.3%   10,000  -",
+    "busy       1  100.0%     60,000   60,000         0  100.0%   30,000  -",
+  ]
+  expect report.cores == [60ms, 20ms, 0s]
+}
+
 test "a vCPU that waits for a disk leaves its core to the others" {
   report = run(short_periods, 2, () => [
     Vcpu { name: "reader", weight: 1, work: _ => Outcome { used: 1ms, wait: 13ms } },
@@ -66,6 +82,16 @@ test "a run may have all the core time that a Duration holds, and no more" {
   report = run(host, 2, () => [busy(1)])
   expect report.total(0) == Usage { credit: (1 << 60) * 1us, used: (1 << 59) * 1us, steal: 0s }
   expect run(host, 3, () => [busy(1)]) fails :too_long
+}
+
+test "a run that fails says why, and having no vCPUs comes before being too long" {
+  host = Host { cores: 2, period: (1 << 59) * 1us }
+  expect run(host, 3, () => []) fails :no_vcpus
+  expect run(host, 3, () => [busy(1)]) fails :too_long
+
+  expect "{RunError.no_vcpus}" == "there are no vCPUs to run"
+  expect "{RunError.too_long}" == "the run has more core time than a Duration holds"
+  expect "{RunError.canceled}" == "the run was canceled, or passed its deadline"
 }
 
 fn reads_slowly(slice: TimeSlice) -> Outcome fails Fault {

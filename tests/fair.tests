@@ -1,9 +1,9 @@
 // The fair policy's rules, and its arithmetic at the extremes. Times are in microseconds.
 
-import vcpusched { Cap, Count, Host, Weight }
+import vcpusched { Cap, Count, Host, Outcome, Weight }
 import ./helpers {
-  all_busy, busy, busy_guests, one_fair_core, run_logged, steal, total_steal, total_used,
-  two_fair_cores, used, wakes_late,
+  Guest, all_busy, broken, busy, busy_guests, one_fair_core, run_logged, steal, total_steal,
+  total_used, two_fair_cores, used, wakes_late,
 }
 
 test "a capped guest's time is shared by weight" {
@@ -29,6 +29,35 @@ test "with long slices, each guest gets the share of its weight" {
 test "a guest saves nothing up by being idle" {
   report = vcpusched.run(one_fair_core, 11, () => [wakes_late(1), busy(1)])
   expect used(report)[10] == [16_000, 14_000]
+}
+
+test "parked guests count toward the limit on a head start" {
+  report = vcpusched.run(two_fair_cores, 11, () => [
+    busy(1),
+    busy(2),
+    wakes_late(2),
+    wakes_late(2),
+    broken(),
+    broken(),
+  ])
+  expect used(report)[10] == [7_000, 22_000, 16_000, 15_000, 0, 0]
+}
+
+test "a cap of 100% costs no head start" {
+  cap = each([none, some(Cap.percent(100))])
+  host = Host { ..two_fair_cores, slice: 30ms }
+  report = vcpusched.run(host, 1_000, () => [busy(1), busy(1), busy(1), busy(4, cap)])
+  expect total_used(report) == [10_020_000, 10_020_000, 9_990_000, 29_970_000]
+}
+
+test "a debt lasts through a period with no slices" {
+  (_, offers) = run_logged(Host { ..one_fair_core, period: 4ms }, 3, [
+    Guest { weight: 1, first_answer: Outcome { used: 1ms, wait: 7ms } },
+    Guest { weight: 1, first_answer: Outcome { used: 0s, wait: 7ms } },
+  ])
+
+  expect offers.map(offer => (offer.vcpu, offer.start))
+    == [(0, 0), (1, 1_000), (1, 8_000), (0, 9_000), (1, 10_000), (0, 11_000)]
 }
 
 // Who got each slice, and when it started, among busy vCPUs with these weights.

@@ -71,7 +71,14 @@ pub fn steal_of(report: Report, vcpu: Size) -> List<Duration> {
 pub data Offer { vcpu: Int, core: Int, start: Int, length: Int }
 
 // A vCPU for `run_logged`. It uses all of each slice, or as much as it `wants`, and then waits.
-pub data Guest { weight: Weight, cap: Cap? = none, wants: Duration? = none, wait: Duration = 0s }
+pub data Guest {
+  weight: Weight,
+  cap: Cap? = none,
+  wants: Duration? = none,
+  wait: Duration = 0s,
+  // If it has this, it answers its first slice with it instead.
+  first_answer: Outcome? = none,
+}
 
 pub fn busy_guests(weights: [Weight]) -> List<Guest> { weights.map(weight => Guest { weight }) }
 
@@ -95,12 +102,14 @@ pub fn run_logged(host: Host, periods: Count, guests: [Guest]) -> (Report, List<
 fn act(slice: TimeSlice, guest: Guest, vcpu: Int) -> Outcome {
   TimeSlice { core, start, length, .. } = slice
   Offers.add(Offer { vcpu, core, start: start.micros(), length: length.micros() })
+  if guest.first_answer is some(answer) and Offers.count_for(vcpu) == 1 { return answer }
   Outcome { used: min(length, guest.wants else length), wait: guest.wait }
 }
 
-shared port Offers = OfferLog { add, so_far }
+shared port Offers = OfferLog { add, count_for, so_far }
 
 type OfferLog { seen: List<Offer> = [] }
 
 fn OfferLog.add(edit self, offer: Offer) { @seen.push(offer) }
+fn OfferLog.count_for(self, vcpu: Int) -> Int { @seen.count(offer => offer.vcpu == vcpu) }
 fn OfferLog.so_far(self) -> List<Offer> { @seen }

@@ -63,6 +63,17 @@ test "under fair, a slice still stops at the period's end" {
   expect offers.map(offer => offer.length) == [1_000, 1_000, 300, 1_000, 1_000, 300]
 }
 
+test "the shortest slice may be longer than the period" {
+  (policy, second) = each((Policy.credit, 0), (Policy.fair, 1))
+  host = Host { cores: 1, period: 500us, policy, shortest_slice: 800us }
+  (report, offers) = run_logged(host, 2, busy_guests([1, 1]))
+  expect offers == [
+    Offer { vcpu: 0, core: 0, start: 0, length: 500 },
+    Offer { vcpu: second, core: 0, start: 500, length: 500 },
+  ]
+  expect steal(report) == [[0, 500], if second == 0 { [0, 500] } else { [500, 0] }]
+}
+
 // Returns false if building the host panics.
 fn is_accepted(shortest_slice: Duration) -> Bool {
   _ = tasks.isolated(() => Host { cores: 1, shortest_slice }) catch _ { return false }
