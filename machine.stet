@@ -270,17 +270,17 @@ pub fn Machine.new(
   cores: Size,
   period: Micros,
   slice: Micros,
-  take accounts: List<Account>,
+  shortest_slice: Micros,
   policy: Policy,
-  shortest_slice: Micros = 1,
+  take accounts: List<Account>,
 ) -> Machine {
   proved require cores >= 1, period >= 1, 1 <= shortest_slice <= slice, cores * period <= max_time
   proved require accounts.size >= 1,
     accounts.all(account => account.used == 0 and account.allowance == 0),
     accounts.all(account => account.steal == 0 and account.debt == 0 and account.ready_at == 0)
 
-  claim result.period == period and result.slice == slice and result.period_end == 0
-  claim result.shortest_slice == shortest_slice
+  claim result.period == period and result.period_end == 0
+  claim result.slice == slice and result.shortest_slice == shortest_slice
   claim result.cores.size == cores and result.accounts == old accounts
   claim result.policy == policy and result.mark.time == 0 and result.rested.is_empty()
 
@@ -384,9 +384,6 @@ spec fn Machine.wants_whole_period(self, account: Account) -> Bool {
 pub fn Machine.next_turn(self) -> Turn? {
   claim if result is some(turn) { @is_next(turn) } else { @is_period_over() }
 
-  // A shortest slice of 1 us, which is the default, has no effect.
-  claim if result is some(turn) and @shortest_slice == 1 { @is_full_length_with_no_shortest(turn) }
-
   start = max(@first_ready_time(), @first_free_time())
   if start >= @period_end { return none }
 
@@ -458,17 +455,6 @@ spec fn Machine.is_full_length(self, turn: Turn) -> Bool {
     and (turn.length == @slice
       or (@policy is :credit and used_after == account.credit and turn.length >= @shortest_slice)
       or (outlasts_credit and turn.length == @shortest_slice)
-      or used_after == account.allowance
-      or turn.start + turn.length == @period_end)
-}
-
-// The same rule for a host with no shortest slice, where a turn never runs on past the credit.
-spec fn Machine.is_full_length_with_no_shortest(self, turn: Turn) -> Bool {
-  account = @accounts.get(turn.vcpu) else return false
-  used_after = account.used + turn.length
-  not (@policy is :credit and account.used < account.credit < used_after)
-    and (turn.length == @slice
-      or (@policy is :credit and used_after == account.credit)
       or used_after == account.allowance
       or turn.start + turn.length == @period_end)
 }

@@ -15,23 +15,23 @@ fn busy_period(edit machine: Machine) -> List<Turn> {
 }
 
 test "the vCPU with the most credit runs, and the earliest declared wins a tie" {
-  var machine = Machine.new(1, 40, 10, [uncapped(1), uncapped(3)], :credit)
+  var machine = Machine.new(1, 40, 10, 1, :credit, [uncapped(1), uncapped(3)])
   expect busy_period(edit machine).map(turn => turn.vcpu) == [1, 1, 0, 1]
 }
 
 test "a turn ends where its vCPU's credit does" {
-  var machine = Machine.new(1, 10, 10, [uncapped(1), uncapped(1), uncapped(1)], :credit)
+  var machine = Machine.new(1, 10, 10, 1, :credit, [uncapped(1), uncapped(1), uncapped(1)])
   expect busy_period(edit machine).map(turn => turn.length) == [4, 3, 3]
 }
 
 test "a vCPU with credit for two cores still runs on one" {
-  var machine = Machine.new(2, 30, 10, [uncapped(1)], :credit)
+  var machine = Machine.new(2, 30, 10, 1, :credit, [uncapped(1)])
   expect busy_period(edit machine).map(turn => turn.start) == [0, 10, 20]
   expect machine.cores.map(core => core.busy) == [30, 0]
 }
 
 test "a cap leaves the core idle, and starts again in each period" {
-  var machine = Machine.new(1, 100, 10, [Account { weight: 1, cap: Cap.percent(25) }], :credit)
+  var machine = Machine.new(1, 100, 10, 1, :credit, [Account { weight: 1, cap: Cap.percent(25) }])
   for start in [0, 100] {
     expect busy_period(edit machine).map(turn => (turn.start - start, turn.length))
       == [(0, 10), (10, 10), (20, 5)]
@@ -40,13 +40,13 @@ test "a cap leaves the core idle, and starts again in each period" {
 
 test "time that a capped vCPU can't use goes to one that's out of credit" {
   var machine =
-    Machine.new(1, 100, 10, [Account { weight: 9, cap: Cap.percent(20) }, uncapped(1)], :credit)
+    Machine.new(1, 100, 10, 1, :credit, [Account { weight: 9, cap: Cap.percent(20) }, uncapped(1)])
   _ = busy_period(edit machine)
   expect machine.accounts.map(account => (account.credit, account.used)) == [(90, 20), (10, 80)]
 }
 
 test "a wait frees the core, and can last into a later period" {
-  var machine = Machine.new(1, 100, 10, [uncapped(1)], :credit)
+  var machine = Machine.new(1, 100, 10, 1, :credit, [uncapped(1)])
   machine.begin_period()
   machine.charge(machine.next_turn() else panic("it's ready"), 4, 190)
   expect machine.next_turn() is none
@@ -54,7 +54,7 @@ test "a wait frees the core, and can last into a later period" {
 }
 
 test "a vCPU with nothing to do sits out the rest of the period" {
-  var machine = Machine.new(1, 100, 10, [uncapped(1)], :credit)
+  var machine = Machine.new(1, 100, 10, 1, :credit, [uncapped(1)])
   machine.begin_period()
   machine.charge(machine.next_turn() else panic("it's ready"), 0, 0)
   expect machine.next_turn() is none
@@ -62,7 +62,7 @@ test "a vCPU with nothing to do sits out the rest of the period" {
 }
 
 test "a parked vCPU gets no more turns, and the others share its later credits" {
-  var machine = Machine.new(1, 11, 10, [uncapped(5), uncapped(1), uncapped(1)], :credit)
+  var machine = Machine.new(1, 11, 10, 1, :credit, [uncapped(5), uncapped(1), uncapped(1)])
   machine.begin_period()
   machine.park(0)
   expect machine.next_turn()?.vcpu == 1
@@ -73,7 +73,7 @@ test "a parked vCPU gets no more turns, and the others share its later credits" 
 test "a head start is at most a slice for each vCPU, and is lost by a wait" {
   (wait, head_start) = each((0, 4_000), (1_000, 0))
   accounts: List<Account> = [uncapped(1), uncapped(2), uncapped(2), uncapped(2)]
-  var machine = Machine.new(2, 30_000, 1_000, accounts, :fair)
+  var machine = Machine.new(2, 30_000, 1_000, 1, :fair, accounts)
   for _ in 0..10 {
     machine.begin_period()
     while machine.next_turn() is some(turn) {
@@ -88,7 +88,7 @@ test "a head start is at most a slice for each vCPU, and is lost by a wait" {
 
 test "a head start is no longer than the run so far, and counts a long slice as one period" {
   off = Account { weight: 1, cap: Cap.percent(0) }
-  var machine = Machine.new(3, 10, 25, [uncapped(1), uncapped(1_000), off, off], :fair)
+  var machine = Machine.new(3, 10, 25, 1, :fair, [uncapped(1), uncapped(1_000), off, off])
   var debts = List<Int>()
   for _ in 0..7 {
     _ = busy_period(edit machine)

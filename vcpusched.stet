@@ -284,7 +284,7 @@ fn run_vcpus(host: Host, periods: Count, vcpus: [Vcpu]) -> Report fails RunError
   accounts = vcpus.map(vcpu => Account { weight: vcpu.weight, cap: vcpu.cap })
   slice = host.slice.micros()
   shortest_slice = host.shortest_slice.micros()
-  var state = Machine.new(host.cores, period, slice, accounts, host.policy, shortest_slice)
+  var state = Machine.new(host.cores, period, slice, shortest_slice, host.policy, accounts)
   run_periods(edit state, host, periods, vcpus)
 }
 

@@ -21,11 +21,13 @@ fn pick<T: Copy + Owned>(edit rng: random.Rng, choices: [T]) -> T {
 // The round numbers that people choose, and arbitrary ones between them.
 fn draw_setup(edit rng: random.Rng, policy: Policy) -> Setup {
   slice = pick(edit rng, [100us, 1ms, 2ms, 5ms, 10ms, 30ms, 1s, (1 + rng.below(50_000)) * 1us])
+  shortest_slice = pick(edit rng, [1us, 1us, slice, (1 + rng.below(slice.micros())) * 1us])
   period = pick(edit rng, [slice * 6, slice * 10, (1 + rng.below(slice.micros() * 8)) * 1us])
   cores = pick(edit rng, [1, 2, 4, 8, 16, 1 + rng.below(40)])
   var guests = List<Guest>()
   for _ in 0..1 + rng.below(4 * cores + 24) { guests.push(draw_guest(edit rng)) }
-  Setup { host: Host { cores, period, slice, policy }, periods: 1 + rng.below(8), guests }
+  host = Host { cores, period, slice, shortest_slice, policy }
+  Setup { host, periods: 1 + rng.below(8), guests }
 }
 
 fn draw_guest(edit rng: random.Rng) -> Guest {
@@ -259,19 +261,18 @@ fn run_and_check(setup: Setup, take rng: random.Rng) {
   }
 }
 
-test "a host of a realistic size keeps every rule" (seed: u32) {
+fn check_drawn_host(seed: u32, policy: Policy) {
   var rng = random.new(Int(seed))
-  setup = draw_setup(edit rng, each(Policy.all))
+  setup = draw_setup(edit rng, policy)
   run_and_check(setup, rng)
 }
 
-test "a host of a realistic size keeps every rule, with a shortest slice" (seed: u32) {
-  var rng = random.new(Int(seed))
-  var setup = draw_setup(edit rng, each(Policy.all))
-  slice = setup.host.slice
-  setup.host.shortest_slice = pick(edit rng, [slice, (1 + rng.below(slice.micros())) * 1us])
-  run_and_check(setup, rng)
+// Each test gets a fixed amount of work, so one for both policies would try half as many hosts.
+test "a realistic host keeps every rule under credit" (seed: u32) {
+  check_drawn_host(seed, :credit)
 }
+
+test "a realistic host keeps every rule under fair" (seed: u32) { check_drawn_host(seed, :fair) }
 
 test "a wide host and a long run keep every rule" {
   (cores, vcpus, periods) = each((64, 300, 2), (2, 24, 400))
