@@ -7,7 +7,7 @@ fn busy_period(edit machine: Machine) -> List<Turn> {
   var turns = List<Turn>()
   machine.begin_period()
   while machine.next_turn() is some(turn) {
-    machine.charge(turn, turn.length, 0)
+    machine.end_turn(turn, Ending { used: turn.length })
     turns.push(turn)
   }
 
@@ -48,7 +48,7 @@ test "time that a capped vCPU can't use goes to one that's out of credit" {
 test "a wait frees the core, and can last into a later period" {
   var machine = Machine.new(1, 100, 10, 1, :credit, [uncapped(1)])
   machine.begin_period()
-  machine.charge(machine.next_turn() else panic("it's ready"), 4, 190)
+  machine.end_turn(machine.next_turn() else panic("it's ready"), Ending { used: 4, wait: 190 })
   expect machine.next_turn() is none
   expect busy_period(edit machine) == [Turn { vcpu: 0, core: 0, start: 194, length: 6 }]
 }
@@ -56,7 +56,7 @@ test "a wait frees the core, and can last into a later period" {
 test "a vCPU with nothing to do sits out the rest of the period" {
   var machine = Machine.new(1, 100, 10, 1, :credit, [uncapped(1)])
   machine.begin_period()
-  machine.charge(machine.next_turn() else panic("it's ready"), 0, 0)
+  machine.end_turn(machine.next_turn() else panic("it's ready"), Ending {})
   expect machine.next_turn() is none
   expect busy_period(edit machine).size == 10
 }
@@ -64,7 +64,7 @@ test "a vCPU with nothing to do sits out the rest of the period" {
 test "a parked vCPU gets no more turns, and the others share its later credits" {
   var machine = Machine.new(1, 11, 10, 1, :credit, [uncapped(5), uncapped(1), uncapped(1)])
   machine.begin_period()
-  machine.park(0)
+  machine.end_turn(machine.next_turn() else panic("it's ready"), Ending { parks: true })
   expect machine.next_turn()?.vcpu == 1
   expect busy_period(edit machine).all(turn => turn.vcpu != 0)
   expect machine.accounts.map(account => account.credit) == [0, 6, 5]
@@ -78,7 +78,8 @@ test "a head start is at most a slice for each vCPU, and is lost by a wait" {
     machine.begin_period()
     while machine.next_turn() is some(turn) {
       used = if turn.vcpu < 2 { turn.length } else { 0 }
-      machine.charge(turn, used, if turn.vcpu == 1 and turn.start == 270_000 { wait } else { 0 })
+      waits = turn.vcpu == 1 and turn.start == 270_000
+      machine.end_turn(turn, Ending { used, wait: if waits { wait } else { 0 } })
     }
   }
 

@@ -9,7 +9,7 @@ must be proved
 import runs
 import tasks
 import ./credits
-import ./machine { Account, Machine, Micros, Turn, max_time }
+import ./machine { Account, Ending, Machine, Micros, Turn, max_time }
 import ./report
 
 pub type Weight = credits.Weight
@@ -79,9 +79,7 @@ pub fn run(host: Host, periods: Count, declare: scope fn() -> List<Vcpu>) -> Rep
 
   // An action is only called for a turn, and only its answer gets a vCPU charged or parked.
   claim never uses call_action except [run_turn]
-  claim never uses Machine.charge except [run_turn]
-  claim never uses Machine.forfeit except [run_turn]
-  claim never uses Machine.park except [run_turn]
+  claim never uses Machine.end_turn except [run_turn]
 
   runs.keeping(() => run_vcpus(host, periods, declare()))
 }
@@ -475,7 +473,7 @@ fn run_turn(edit state: Machine, vcpus: [Vcpu], turn: Turn, period: Size) -> Cau
   claim before call_action(_, vcpu, offer) { is_long_enough(offer, vcpu, old state) }
 
   claim every call_action(_, _, _) failed fault {
-    result == :failed(fault.reason) and state.has_forfeited(old state, turn)
+    result == :failed(fault.reason) and state.has_ended_turn(old state, turn, 0, 0, true)
   }
 
   claim every call_action(_, _, _) returned outcome {
@@ -483,34 +481,34 @@ fn run_turn(edit state: Machine, vcpus: [Vcpu], turn: Turn, period: Size) -> Cau
     spec wait = outcome.wait.micros()
     if used < 0 or wait < 0 {
       result == :negative_time(min(outcome.used, outcome.wait))
-        and state.has_forfeited(old state, turn)
+        and state.has_ended_turn(old state, turn, 0, 0, true)
     } else if used > turn.length {
-      result == :overran(outcome.used) and state.has_charged(old state, turn, turn.length, 0)
+      result == :overran(outcome.used)
+        and state.has_ended_turn(old state, turn, turn.length, 0, true)
     } else {
-      result is none and state.has_charged(old state, turn, used, wait)
+      result is none and state.has_ended_turn(old state, turn, used, wait, false)
     }
   }
 
   slice = TimeSlice { period, core: turn.core, start: turn.start * 1us, length: turn.length * 1us }
   outcome = call_action(vcpus, turn.vcpu, slice) catch fault {
-    state.forfeit(turn)
+    state.end_turn(turn, Ending { parks: true })
     return :failed(fault.reason)
   }
 
   least = min(outcome.used, outcome.wait)
   if least < 0s {
-    state.forfeit(turn)
+    state.end_turn(turn, Ending { parks: true })
     return :negative_time(least)
   }
 
   if outcome.used > slice.length {
     // The core is taken back when the slice ends, or the cap could be broken.
-    state.charge(turn, turn.length, 0)
-    state.park(turn.vcpu)
+    state.end_turn(turn, Ending { used: turn.length, parks: true })
     return :overran(outcome.used)
   }
 
-  state.charge(turn, outcome.used.micros(), outcome.wait.micros())
+  state.end_turn(turn, Ending { used: outcome.used.micros(), wait: outcome.wait.micros() })
   none
 }
 
