@@ -20,20 +20,20 @@ pub fn higher(a: Level, b: Level) -> Level {
 }
 
 // The time that this level has above `mark`, which is what a vCPU owes when a period ends. It's
-// negative for a level below the mark, but never less than `least`.
-pub fn Level.debt_above(self, mark: Level, least: Int) -> Int {
+// negative for a level below the mark, but never less than `floor`.
+pub fn Level.debt_above(self, mark: Level, floor: Int) -> Int {
   proved require mark.time >= 0
 
-  claim least <= result <= max(@time, least)
-  claim is_debt(result, @time, @weight, mark, least)
+  claim floor <= result <= max(@time, floor)
+  claim is_debt(result, @time, @weight, mark, floor)
 
   excess = i128(@time) * mark.weight - i128(mark.time) * @weight
-  if excess > i128(least) * mark.weight { Int(excess.floor_div(mark.weight)) } else { least }
+  if excess > i128(floor) * mark.weight { Int(excess.floor_div(mark.weight)) } else { floor }
 }
 
-// Whether `debt` is `time` less `mark` times `weight`, rounded down, or `least` if that's more.
-pub spec fn is_debt(debt: Int, time: Int, weight: Int, mark: Level, least: Int) -> Bool {
-  debt >= least
-    and (debt == least or mark.time * weight <= (time - debt) * mark.weight)
+// Whether `debt` is `time` less `mark` times `weight`, rounded down, or `floor` if that's more.
+pub spec fn is_debt(debt: Int, time: Int, weight: Int, mark: Level, floor: Int) -> Bool {
+  debt >= floor
+    and (debt == floor or mark.time * weight <= (time - debt) * mark.weight)
     and (time - debt - 1) * mark.weight < mark.time * weight
 }

@@ -95,9 +95,9 @@ pub type Machine {
 
   claim every method { @has_settings_of(old self) }
 
-  claim every method except [begin_period] { @credit_list() == (old self).credit_list() }
+  claim every method except [advance_period] { @credit_list() == (old self).credit_list() }
 
-  claim every method except [begin_period] {
+  claim every method except [advance_period] {
     every i, before in old @accounts { @accounts[i].debt == before.debt }
   }
 
@@ -291,8 +291,9 @@ pub fn Machine.new(
   Machine { period, slice, shortest_slice, policy, accounts, cores: List.filled(cores, Core {}) }
 }
 
-// Hands out a new period's credits. Only the fair policy's debts carry over.
-pub fn Machine.begin_period(edit self) {
+// Settles the period that's over, and opens the next. These can't be two methods, since a vCPU's
+// used time would count twice between them: in its new debt, and as it stands.
+pub fn Machine.advance_period(edit self) {
   proved require @period_end + @period <= max_time, not @is_all_parked()
   proved require @is_period_over()
 
@@ -312,46 +313,22 @@ pub fn Machine.begin_period(edit self) {
 
   // Under fair, each vCPU owes what it had above the last period's mark.
   claim @mark.time == 0
-  claim every i, before in old @accounts {
-    if @policy is :fair {
-      levels.is_debt(
-        @accounts[i].debt,
-        before.debt + before.used,
-        before.weight,
-        old @mark,
-        (old self).least_debt(before),
-      )
-    }
-  }
+  claim (old self).settles_to(@accounts)
 
   // On one core, that's just what it would owe if every debt stopped at 0.
-  claim every i, before in old @accounts {
-    if @policy is :fair and @cores.size == 1 {
-      levels.is_debt(@accounts[i].debt, before.debt + before.used, before.weight, old @mark, 0)
-    }
-  }
+  claim (old self).settles_with_no_head_start(@accounts)
 
   // Nobody saves up in a period that it spent any of idle, waiting, parked or at its cap.
   claim every i, before in old @accounts {
     @accounts[i].debt >= 0 or before.used + (old self).steal_at_end(before) == @period
   }
 
-  shares = credits.split(@accounts.map(account => account.stake()), @cores.size * @period)
-  longest_head_start = @longest_head_start()
-  for i, edit account in @accounts {
-    if @policy is :fair {
-      // Only a vCPU that wanted a core all the time can be owed any, so nobody saves up by resting.
-      time_wanted = account.used + account.whole_steal(@period, @period_end)
-      least = if time_wanted == @period { -longest_head_start } else { 0 }
-      account.debt = account.level().debt_above(@mark, least)
-    }
-
-    account.credit = shares[i]
-    account.allowance = if account.cap is some(cap) { cap.allowance(@period) } else { @period }
-    account.used = 0
-    account.steal = 0
+  if @policy is :fair {
+    longest_head_start = @longest_head_start()
+    settle_debts(edit @accounts, @mark, longest_head_start, @period, @period_end)
   }
 
+  open_accounts(edit @accounts, @cores.size * @period, @period)
   for edit core in @cores { core.free_at = @period_end }
   @mark = levels.zero
   @period_end += @period
@@ -364,14 +341,64 @@ pub fn Machine.begin_period(edit self) {
   }
 }
 
+// Turns each vCPU's time above the mark into its debt, for the period that ends at `period_end`.
+fn settle_debts(
+  edit accounts: [Account],
+  mark: Level,
+  longest_head_start: Micros,
+  period: Micros,
+  period_end: Micros,
+) {
+  proved require mark.time >= 0, accounts.all(account => account.level().time <= max_time)
+
+  for edit account in accounts {
+    // Only a vCPU that wanted a core all the time can be owed any, so nobody saves up by resting.
+    time_wanted = account.used + account.whole_steal(period, period_end)
+    floor = if time_wanted == period { -longest_head_start } else { 0 }
+    account.debt = account.level().debt_above(mark, floor)
+  }
+}
+
+// Hands out a new period's core time as credits, and starts each vCPU's figures again.
+fn open_accounts(edit accounts: [Account], total: Micros, period: Micros) {
+  proved require accounts.any(account => not account.is_parked)
+
+  shares = credits.split(accounts.map(account => account.stake()), total)
+  for i, edit account in accounts {
+    account.credit = shares[i]
+    account.allowance = if account.cap is some(cap) { cap.allowance(period) } else { period }
+    account.used = 0
+    account.steal = 0
+  }
+}
+
 // The furthest below 0 that a debt may go when this period ends.
 fn Machine.longest_head_start(self) -> Micros {
   Int(min(i128(@accounts.size) * min(@slice, @period), @period_end))
 }
 
+// Whether, under fair, `settled` has the debts that this period leaves.
+spec fn Machine.settles_to(self, settled: [Account]) -> Bool {
+  settled.size == @accounts.size and every i, account in @accounts {
+    if @policy is :fair { @leaves_debt(account, settled[i].debt, @debt_floor(account)) }
+  }
+}
+
+// Whether, under fair on one core, `settled` has the debts that a floor of 0 would leave.
+spec fn Machine.settles_with_no_head_start(self, settled: [Account]) -> Bool {
+  settled.size == @accounts.size and every i, account in @accounts {
+    if @policy is :fair and @cores.size == 1 { @leaves_debt(account, settled[i].debt, 0) }
+  }
+}
+
+// Whether `debt` is the time that a vCPU has above the mark, or `floor` if that's more.
+spec fn Machine.leaves_debt(self, account: Account, debt: Int, floor: Int) -> Bool {
+  levels.is_debt(debt, account.debt + account.used, account.weight, @mark, floor)
+}
+
 // A new debt stops at 0, unless its vCPU was running or kept waiting for the whole period. Then it
 // stops at one slice below 0 for each vCPU, or at the length of the run so far if that's less.
-spec fn Machine.least_debt(self, account: Account) -> Int {
+spec fn Machine.debt_floor(self, account: Account) -> Int {
   if @wants_whole_period(account) {
     max(-@accounts.size * min(@slice, @period), -@period_end)
   } else {
@@ -640,23 +667,23 @@ fn Machine.lowest_ready_vcpu(self, now: Int) -> Size? {
     }
   }
 
-  var lowest: Size? = none, least = levels.zero
+  var lowest: Size? = none, lowest_level = levels.zero
   for i, account in @accounts {
-    invariant if lowest is some(vcpu) { vcpu < i and least == @accounts[vcpu].level() }
+    invariant if lowest is some(vcpu) { vcpu < i and lowest_level == @accounts[vcpu].level() }
     invariant every j in 0..i {
       if @accounts[j].is_ready(now) {
         lowest is some(vcpu) and is_ahead(@accounts[vcpu], @accounts[j], j < vcpu)
       }
     }
 
-    if account.is_ready(now) and (lowest is none or account.level().is_below(least)) {
+    if account.is_ready(now) and (lowest is none or account.level().is_below(lowest_level)) {
       // It's below the lowest so far, and so below all the earlier ones.
       prove every j in 0..i {
         if @accounts[j].is_ready(now) { is_ahead(account, @accounts[j], true) }
       }
 
       lowest = i
-      least = account.level()
+      lowest_level = account.level()
     }
   }
 

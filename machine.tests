@@ -5,7 +5,7 @@ fn uncapped(weight: Weight) -> Account { Account { weight, cap: none } }
 // Runs a period in which every vCPU uses all that it's offered, and returns the turns.
 fn busy_period(edit machine: Machine) -> List<Turn> {
   var turns = List<Turn>()
-  machine.begin_period()
+  machine.advance_period()
   while machine.next_turn() is some(turn) {
     machine.end_turn(turn, Ending { used: turn.length })
     turns.push(turn)
@@ -47,7 +47,7 @@ test "time that a capped vCPU can't use goes to one that's out of credit" {
 
 test "a wait frees the core, and can last into a later period" {
   var machine = Machine.new(1, 100, 10, 1, :credit, [uncapped(1)])
-  machine.begin_period()
+  machine.advance_period()
   machine.end_turn(machine.next_turn() else panic("it's ready"), Ending { used: 4, wait: 190 })
   expect machine.next_turn() is none
   expect busy_period(edit machine) == [Turn { vcpu: 0, core: 0, start: 194, length: 6 }]
@@ -55,7 +55,7 @@ test "a wait frees the core, and can last into a later period" {
 
 test "a vCPU with nothing to do sits out the rest of the period" {
   var machine = Machine.new(1, 100, 10, 1, :credit, [uncapped(1)])
-  machine.begin_period()
+  machine.advance_period()
   machine.end_turn(machine.next_turn() else panic("it's ready"), Ending {})
   expect machine.next_turn() is none
   expect busy_period(edit machine).size == 10
@@ -63,7 +63,7 @@ test "a vCPU with nothing to do sits out the rest of the period" {
 
 test "a parked vCPU gets no more turns, and the others share its later credits" {
   var machine = Machine.new(1, 11, 10, 1, :credit, [uncapped(5), uncapped(1), uncapped(1)])
-  machine.begin_period()
+  machine.advance_period()
   machine.end_turn(machine.next_turn() else panic("it's ready"), Ending { parks: true })
   expect machine.next_turn()?.vcpu == 1
   expect busy_period(edit machine).all(turn => turn.vcpu != 0)
@@ -75,7 +75,7 @@ test "a head start is at most a slice for each vCPU, and is lost by a wait" {
   accounts: List<Account> = [uncapped(1), uncapped(2), uncapped(2), uncapped(2)]
   var machine = Machine.new(2, 30_000, 1_000, 1, :fair, accounts)
   for _ in 0..10 {
-    machine.begin_period()
+    machine.advance_period()
     while machine.next_turn() is some(turn) {
       used = if turn.vcpu < 2 { turn.length } else { 0 }
       waits = turn.vcpu == 1 and turn.start == 270_000
@@ -83,7 +83,7 @@ test "a head start is at most a slice for each vCPU, and is lost by a wait" {
     }
   }
 
-  machine.begin_period()
+  machine.advance_period()
   expect machine.accounts.map(account => Int(account.debt)) == [1_000, -head_start, 0, 0]
 }
 

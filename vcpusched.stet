@@ -384,7 +384,7 @@ fn run_period(edit state: Machine, edit rows: [VcpuReport], vcpus: [Vcpu], numbe
   // No answers from the actions can keep a period going for ever.
   claim run_turn.calls.size <= vcpus.size * old state.period
 
-  state.begin_period()
+  state.advance_period()
   while state.next_turn() is some(turn) {
     invariant run_turn.calls.size + state.time_to_go() <= vcpus.size * state.period
     invariant reports_parkings(rows, state, number + 1) and state.has_settings_of(old state)
@@ -496,10 +496,10 @@ fn run_turn(edit state: Machine, vcpus: [Vcpu], turn: Turn, period: Size) -> Cau
     return :failed(fault.reason)
   }
 
-  least = min(outcome.used, outcome.wait)
-  if least < 0s {
+  lower_time = min(outcome.used, outcome.wait)
+  if lower_time < 0s {
     state.end_turn(turn, Ending { parks: true })
-    return :negative_time(least)
+    return :negative_time(lower_time)
   }
 
   if outcome.used > slice.length {

@@ -122,33 +122,13 @@ proof fn turn_keeps_mark_low(state: Machine, turn: Turn, used: Micros) {
 
 // A vCPU that wanted the whole period isn't below the mark, so its debt isn't below 0.
 proof fn one_core_has_no_head_start(state: Machine, settled: [Account]) {
-  require settled.size == state.accounts.size
-  require every i, before in state.accounts {
-    if state.policy is :fair {
-      levels.is_debt(
-        settled[i].debt,
-        before.debt + before.used,
-        before.weight,
-        state.mark,
-        state.least_debt(before),
-      )
-    }
-  }
+  require state.settles_to(settled)
 
-  claim every i, before in state.accounts {
-    if state.policy is :fair and state.cores.size == 1 {
-      levels.is_debt(settled[i].debt, before.debt + before.used, before.weight, state.mark, 0)
-    }
-  }
+  claim state.settles_with_no_head_start(settled)
 }
 
 proof fn period_keeps_pace(state: Machine, settled: [Account]) {
-  require settled.size == state.accounts.size
-  require every i, before in state.accounts {
-    if state.policy is :fair and state.cores.size == 1 {
-      levels.is_debt(settled[i].debt, before.debt + before.used, before.weight, state.mark, 0)
-    }
-  }
+  require state.settles_with_no_head_start(settled)
 
   claim every i in 0..state.accounts.size {
     every j in 0..state.accounts.size {
