@@ -11,11 +11,7 @@ spec data Standing { total: Int, time: Int, weight: Int }
 
 spec fn Machine.standing(self, vcpu: Int) -> Standing {
   account = @accounts.get(vcpu) else return Standing { total: 0, time: 0, weight: 1 }
-  Standing {
-    total: total_time(@history, vcpu),
-    time: account.debt + account.used,
-    weight: account.weight,
-  }
+  Standing { total: total_time(@history, vcpu), time: account.time_owed(), weight: account.weight }
 }
 
 // `a` is within its lead over `b`, and so is what has been written off for it.
