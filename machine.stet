@@ -7,7 +7,8 @@
 
 must only panic explicitly
 
-part rules/accounts, rules/turns, rules/history, rules/steal, rules/fair, proofs/fairness
+part rules/accounts, rules/turns, rules/history, rules/steal, rules/fair
+part proofs/turns, proofs/fairness
 
 import ./credits { Cap, Weight }
 import ./levels { Level }
@@ -68,131 +69,46 @@ pub type Machine {
   // The vCPUs that have ever waited, or used nothing of a turn.
   pub readonly rested: ProofOnly<List<Size>> = proof_only([]),
 }
+  // Settings, caps and credits: rules/accounts.stet.
   claim @period >= 1 and 1 <= @shortest_slice <= @slice
   claim @accounts.size >= 1 and @cores.size >= 1 and @cores.size * @period <= max_time
-  claim every core in @cores { @period_end - @period <= core.free_at <= @period_end }
-
-  // No vCPU has used more than its cap's fraction of the period.
-  claim every account in @accounts {
-    account.used <= account.allowance <= @period
-      and fits_cap(account.allowance, account.cap, @period)
-  }
-
-  // Nor is one held to less than its cap allows, which would let a core idle while it has work.
-  claim every account in @accounts {
-    @period_end == 0
-      or account.allowance == @period
-      or not fits_cap(account.allowance + 1, account.cap, @period)
-  }
-
-  // A vCPU's used time and its steal both fit in the part of the period that's behind it.
-  claim every account in @accounts {
-    account.used + account.steal
-      <= max(min(account.ready_at, @period_end) - (@period_end - @period), 0)
-  }
-
-  claim @mark.time >= 0
-  claim every account in @accounts { account.debt <= @period_end }
-
-  // Once a period has begun, its credits add up to the time that the cores have in it.
-  claim @period_end == 0 or @accounts.sum(account => account.credit) == @cores.size * @period
-
   claim every method { @has_settings_of(old self) }
-
+  claim @keeps_to_caps()
+  claim @allows_all_of_caps()
+  claim @credits_add_up()
   claim every method except [advance_period] { @credit_list() == (old self).credit_list() }
 
-  claim every method except [advance_period] {
-    every i, before in old @accounts { @accounts[i].debt == before.debt }
-  }
+  // Who runs, and when: rules/turns.stet.
+  claim every core in @cores { @period_end - @period <= core.free_at <= @period_end }
+  claim @has_skipped_no_turn()
+  claim every method { @keeps_parked(old self) }
 
-  claim every method except [end_turn] { @rested == old @rested }
-
-  // A parked vCPU stays parked.
-  claim every method {
-    every i, before in old @accounts { @accounts[i].is_parked or not before.is_parked }
-  }
-
-  // The history never loses a turn, and it holds all the time that the vCPUs and cores are charged.
+  // The turns so far: rules/history.stet.
   claim every method { (old @history).is_prefix_of(@history) }
-  claim every i, account in @accounts {
-    account.used == vcpu_time(@history, i, @period_end - @period, @period_end)
-  }
+  claim @has_turns_in_order()
+  claim @has_only_past_turns()
+  claim @has_no_overlap()
+  claim @used_times_add_up()
+  claim @busy_times_add_up()
 
-  claim every i, core in @cores { core.busy == core_time(@history, i) }
+  // Steal: rules/steal.stet.
+  claim @fits_steal_in_period()
+  claim @was_full_while_any_was_ready()
 
-  // No vCPU runs on two cores at once, and no core runs two vCPUs at once.
-  claim every i, turn in @history {
-    every earlier in 0..i {
-      if @history[earlier].vcpu == turn.vcpu or @history[earlier].core == turn.core {
-        @history[earlier].start + @history[earlier].length <= turn.start
-      }
-    }
-  }
-
-  // Turns are charged in the order that they start, and none is left for a time that has passed.
-  claim every i in 1..@history.size { @history[i - 1].start <= @history[i].start }
-  claim every turn in @history { nothing_can_run_before(turn.start, @accounts, @cores) }
-
-  claim every turn in @history {
-    turn.start < @period_end
-      and turn.vcpu < @accounts.size
-      and turn.start + turn.length <= @accounts[turn.vcpu].ready_at
-      and turn.core < @cores.size
-      and turn.start + turn.length <= @cores[turn.core].free_at
-  }
-
-  // For as long as a vCPU has been ready, each core has had work, up to when it's next free.
-  claim every account in @accounts {
-    every i, core in @cores {
-      if account.is_in_play() {
-        is_busy(@history, i, max(account.ready_at, @period_end - @period), core.free_at)
-      }
-    }
-  }
-
-  // No head start is more than a slice or a period for each vCPU, or than the periods before this.
-  claim every account in @accounts {
-    -account.debt <= @accounts.size * @slice
-      and -account.debt <= @accounts.size * @period
-      and -account.debt <= max(@period_end - @period, 0)
-  }
-
-  // Under credit, and on one core, no debt is ever below 0.
-  claim every account in @accounts { account.debt >= 0 or (@policy is :fair and @cores.size > 1) }
-
-  // That's because on one core, no turn begins at a higher level than a vCPU that's kept waiting.
-  claim every i, account in @accounts {
-    if @policy is :fair and @cores.size == 1 and @wants_whole_period(account) {
-      min(account.ready_at, @period_end) <= @cores[0].free_at and is_under(@mark, @standing(i))
-    }
-  }
-
-  // Under fair on one core, no vCPU gets ahead of its proportion to one that's always ready by more
-  // than a slice, plus a microsecond for each period.
+  // Marks, debts and keeping to the weights: rules/fair.stet.
+  claim @mark.time >= 0
+  claim every method except [advance_period] { @has_debts_of(old self) }
+  claim every account in @accounts { account.debt <= @period_end }
+  claim @limits_head_starts()
+  claim @has_head_starts_only_where_allowed()
   claim @periods_begun * @period == @period_end
-  claim every i, other in @accounts {
-    every j, steady in @accounts {
-      if @is_owed_its_share(j) {
-        (total_time(@history, i) - @slice - @periods_begun) * steady.weight
-          <= total_time(@history, j) * other.weight
-      }
-    }
-  }
+  claim every method except [end_turn] { @rested == old @rested }
+  claim @keeps_to_weights()
 
-  // These two are why that stays true. See proofs/fairness.stet.
-  claim every j, steady in @accounts {
-    if @is_owed_its_share(j) {
-      steady.ready_at <= @cores[0].free_at and is_under(@mark, @standing(j))
-    }
-  }
-
-  claim every i in 0..@accounts.size {
-    every j in 0..@accounts.size {
-      if @is_owed_its_share(j) {
-        keeps_pace(@standing(i), @standing(j), @slice, @periods_begun)
-      }
-    }
-  }
+  // Why those hold on one core: proofs/fairness.stet.
+  claim @keeps_mark_under_waiters()
+  claim @keeps_mark_under_steady_vcpus()
+  claim @keeps_pace_with_steady_vcpus()
 
 // Makes a machine whose first period hasn't begun.
 pub fn Machine.new(
@@ -225,40 +141,28 @@ pub fn Machine.advance_period(edit self) {
   claim @period_end == old @period_end + @period and @history == old @history
   claim every core in @cores { core.free_at == old @period_end }
   claim credits.is_split(@credit_list(), (old self).stakes(), @cores.size * @period)
+  claim @has_reopened_accounts_of(old self)
 
-  // Each vCPU may use all that its cap allows, and its wait carries on.
-  claim every i, account in @accounts {
-    account.used == 0
-      and account.steal == 0
-      and account.ready_at == old @accounts[i].ready_at
-      and account.is_parked == old @accounts[i].is_parked
-      and (account.allowance == @period
-        or not fits_cap(account.allowance + 1, account.cap, @period))
-  }
-
-  // Under fair, each vCPU owes what it had above the last period's mark.
   claim @mark.time == 0
   claim (old self).settles_to(@accounts)
-
-  // On one core, that's just what it would owe if every debt stopped at 0.
   claim (old self).settles_with_no_head_start(@accounts)
-
-  // Nobody saves up in a period that it spent any of idle, waiting, parked or at its cap.
-  claim every i, before in old @accounts {
-    @accounts[i].debt >= 0 or before.used + (old self).steal_at_end(before) == @period
-  }
+  claim (old self).lets_nobody_save_up(@accounts)
 
   if @policy is :fair {
     longest_head_start = @longest_head_start()
     settle_debts(edit @accounts, @mark, longest_head_start, @period, @period_end)
   }
 
+  // Without this step and those below, the search is long and unsteady.
+  prove (old self).settles_to(@accounts)
   open_accounts(edit @accounts, @cores.size * @period, @period)
   for edit core in @cores { core.free_at = @period_end }
   @mark = levels.zero
   @period_end += @period
   @periods_begun = proof_only(@periods_begun + 1)
 
+  prove @has_reopened_accounts_of(old self)
+  prove every core in @cores { core.free_at == old @period_end }
   proof one_core_has_no_head_start(old self, @accounts)
   proof period_keeps_pace(old self, @accounts)
   prove every i, account in @accounts {
@@ -281,6 +185,11 @@ fn settle_debts(
 ) {
   proved require mark.time >= 0, every account in accounts { account.time_owed() <= max_time }
 
+  claim stakes_of(accounts) == stakes_of(old accounts)
+  claim every i, account in accounts {
+    account == Account { ..old accounts[i], debt: account.debt }
+  }
+
   for edit account in accounts {
     // Only a vCPU that wanted a core all the time can be owed any, so nobody saves up by resting.
     time_wanted = account.used + account.whole_steal(period, period_end)
@@ -292,6 +201,18 @@ fn settle_debts(
 // Hands out a new period's core time as credits, and starts each vCPU's figures again.
 fn open_accounts(edit accounts: [Account], total: Micros, period: Micros) {
   proved require accounts.any(account => not account.is_parked)
+
+  claim accounts.sum(account => account.credit) == total
+  claim credits.is_split(credits_of(accounts), stakes_of(old accounts), total)
+  claim every i, account in accounts {
+    account == Account {
+      ..old accounts[i],
+      credit: account.credit,
+      allowance: account.allowance,
+      used: 0,
+      steal: 0,
+    }
+  }
 
   shares = credits.split(accounts.map(account => account.stake()), total)
   for i, edit account in accounts {
@@ -391,6 +312,8 @@ fn Machine.lowest_ready_vcpu(self, now: Int) -> Size? {
       // It's below the lowest so far, and so below all the earlier ones.
       prove every j in 0..i {
         if @accounts[j].is_ready(now) { is_ahead(account, @accounts[j], true) }
+      } by {
+        if lowest is some(vcpu) { stays_ahead(account, @accounts[vcpu], @accounts[j]) }
       }
 
       lowest = i

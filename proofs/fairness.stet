@@ -1,10 +1,42 @@
-// Why the fair policy keeps to the weights on one core.
+// Why, on one core, the fair policy keeps to the weights and gives nobody a head start.
 //
 // A vCPU's total time is its debt and used time, plus what the ends of periods have written off.
 // A vCPU that's always ready is never below the mark, so all of the mark is written off for it. No
 // other vCPU has more written off for its weight, apart from a microsecond of rounding each period.
+//
+// `Machine` claims the first three functions here, and the lemmas carry them through the end of a
+// turn and of a period.
 
 part of machine
+
+// No turn begins at a higher level than a vCPU that's kept waiting, so none has a head start.
+spec fn Machine.keeps_mark_under_waiters(self) -> Bool {
+  every i, account in @accounts {
+    if @policy is :fair and @cores.size == 1 and @wants_whole_period(account) {
+      min(account.ready_at, @period_end) <= @cores[0].free_at and is_under(@mark, @standing(i))
+    }
+  }
+}
+
+// A vCPU that's owed its share is ready whenever the core is free, so it's never below the mark.
+spec fn Machine.keeps_mark_under_steady_vcpus(self) -> Bool {
+  every j, steady in @accounts {
+    if @is_owed_its_share(j) {
+      steady.ready_at <= @cores[0].free_at and is_under(@mark, @standing(j))
+    }
+  }
+}
+
+// This is `keeps_to_weights`, with the limit on what's written off that keeps it true.
+spec fn Machine.keeps_pace_with_steady_vcpus(self) -> Bool {
+  every i in 0..@accounts.size {
+    every j in 0..@accounts.size {
+      if @is_owed_its_share(j) {
+        keeps_pace(@standing(i), @standing(j), @slice, @periods_begun)
+      }
+    }
+  }
+}
 
 // A vCPU's total time, and its level.
 spec data Standing { total: Int, time: Int, weight: Int }

@@ -16,6 +16,11 @@ spec fn Machine.has_marked(self, before: Machine, turn: Turn) -> Bool {
   }
 }
 
+spec fn Machine.has_debts_of(self, before: Machine) -> Bool {
+  @accounts.size == before.accounts.size
+    and every i, account in before.accounts { @accounts[i].debt == account.debt }
+}
+
 // Whether, under fair, `settled` has the debts that this period leaves.
 spec fn Machine.settles_to(self, settled: [Account]) -> Bool {
   settled.size == @accounts.size and every i, account in @accounts {
@@ -48,6 +53,40 @@ spec fn Machine.debt_floor(self, account: Account) -> Int {
 // Whether a vCPU's used time and steal fill the period, or will if it stays ready until the end.
 spec fn Machine.wants_whole_period(self, account: Account) -> Bool {
   account.used + @steal_at_end(account) == @period
+}
+
+// Nobody saves up in a period that it spent any of idle, waiting, parked or at its cap.
+spec fn Machine.lets_nobody_save_up(self, settled: [Account]) -> Bool {
+  settled.size == @accounts.size and every i, account in @accounts {
+    settled[i].debt >= 0 or account.used + @steal_at_end(account) == @period
+  }
+}
+
+// No head start is more than a slice or a period for each vCPU, or than the periods before this.
+spec fn Machine.limits_head_starts(self) -> Bool {
+  every account in @accounts {
+    -account.debt <= @accounts.size * @slice
+      and -account.debt <= @accounts.size * @period
+      and -account.debt <= max(@period_end - @period, 0)
+  }
+}
+
+// Under credit, and on one core, no debt is ever below 0.
+spec fn Machine.has_head_starts_only_where_allowed(self) -> Bool {
+  every account in @accounts { account.debt >= 0 or (@policy is :fair and @cores.size > 1) }
+}
+
+// Under fair on one core, no vCPU gets ahead of its proportion to one that's always ready by more
+// than a slice, plus a microsecond for each period.
+spec fn Machine.keeps_to_weights(self) -> Bool {
+  every i, other in @accounts {
+    every j, steady in @accounts {
+      if @is_owed_its_share(j) {
+        (total_time(@history, i) - @slice - @periods_begun) * steady.weight
+          <= total_time(@history, j) * other.weight
+      }
+    }
+  }
 }
 
 // Whether this is fair on one core, and the vCPU has no cap, isn't parked and has never rested.

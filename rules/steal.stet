@@ -2,6 +2,14 @@
 
 part of machine
 
+// A vCPU's used time and its steal both fit in the part of the period that's behind it.
+spec fn Machine.fits_steal_in_period(self) -> Bool {
+  every account in @accounts {
+    account.used + account.steal
+      <= max(min(account.ready_at, @period_end) - (@period_end - @period), 0)
+  }
+}
+
 // Whether the only new steal is this period's part of the wait for the turn, if that counts.
 spec fn Machine.has_added_steal(self, before: Machine, turn: Turn, counts: Bool) -> Bool {
   @accounts.size == before.accounts.size and every i, account in before.accounts {
@@ -19,6 +27,17 @@ spec fn Machine.has_added_steal(self, before: Machine, turn: Turn, counts: Bool)
 pub spec fn Machine.steal_at_end(self, account: Account) -> Int {
   account.steal
     + if account.is_in_play() { min(max(@period_end - account.ready_at, 0), @period) } else { 0 }
+}
+
+// For as long as a vCPU has been ready, each core has had work, up to when it's next free.
+spec fn Machine.was_full_while_any_was_ready(self) -> Bool {
+  every account in @accounts {
+    every i, core in @cores {
+      if account.is_in_play() {
+        is_busy(@history, i, max(account.ready_at, @period_end - @period), core.free_at)
+      }
+    }
+  }
 }
 
 // No core was idle in the `length` before `end`.

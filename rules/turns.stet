@@ -32,6 +32,11 @@ pub spec fn nothing_can_run_before(time: Int, accounts: [Account], cores: [Core]
   }
 }
 
+// No turn is left for a time that has passed.
+spec fn Machine.has_skipped_no_turn(self) -> Bool {
+  every turn in @history { nothing_can_run_before(turn.start, @accounts, @cores) }
+}
+
 // Under credit, a turn goes to the ready vCPU with the most credit left, or the earliest declared
 // of those that tie.
 spec fn Machine.has_most_credit(self, turn: Turn) -> Bool {
@@ -102,6 +107,12 @@ pub spec fn Machine.has_ended_turn(
     and every i, core in @cores {
       core.free_at == if i == turn.core { turn.start + used } else { before.cores[i].free_at }
     }
+}
+
+// A parked vCPU stays parked.
+spec fn Machine.keeps_parked(self, before: Machine) -> Bool {
+  @accounts.size == before.accounts.size
+    and every i, account in before.accounts { @accounts[i].is_parked or not account.is_parked }
 }
 
 pub spec fn Machine.is_period_over(self) -> Bool {
