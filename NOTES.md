@@ -24,4 +24,3 @@ These hold under either policy, unless they name one.
 - A run ends with the period in which its last vCPU is parked.
 - A weight is at least 1. A cap of 0 means that the vCPU never runs, and not that it has no cap.
 - Periods and cores are numbered from 0. Names are only labels, and may repeat.
-- The tables round percentages down to a tenth.

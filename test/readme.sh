@@ -1,26 +1,29 @@
 #!/bin/sh
-# Builds README.md's first example in a new program, with panics contained as README.md says.
+# Runs README.md's first example in a new program, as it's shown and then with panics contained.
 set -eu
 
 . test/support/new_program.sh
 
-# Prints README.md's first block in a language.
+# Prints one of README.md's blocks, given its language and its number among those.
 block() {
-  awk -v fence='```'"$1" '$0 == fence { on = 1; next } on && /^```/ { exit } on' "$package/README.md"
+  awk -v fence='```'"$1" -v number="$2" \
+    '$0 == fence && ++seen == number { on = 1; next } on && /^```/ { exit } on' "$package/README.md"
 }
 
-block stet > example.txt
-block text > tables.txt
-way=$(grep -o '`tasks\.isolated([^`]*`' "$package/README.md" | tr -d '`')
+block stet 1 > example.txt
+block text 1 > tables.txt
+block stet 2 > contained.txt
+
+cp example.txt src/main.stet
+stet run src/main.stet > printed.txt
+diff -B tables.txt printed.txt
 
 # Runs the example that's on standard input, with one of its actions contained.
 run_containing() {
   {
     echo 'import tasks'
     sed "s/work: $1/work: contained/"
-    echo 'fn contained(slice: TimeSlice) -> Outcome fails Fault {'
-    echo "  $way" | sed "s/work(slice)/$1(slice)/"
-    echo '}'
+    sed "s/read_disk(slice)/$1(slice)/" contained.txt
   } > src/main.stet
 
   stet run src/main.stet > printed.txt

@@ -1,4 +1,4 @@
-// The cases that README.md gives under "Where credit departs from the weights".
+// The cases that EXAMPLES.md gives under "Where credit departs from the weights".
 
 import vcpusched { Host, Usage, Weight }
 import ./helpers { all_busy }

@@ -1,5 +1,5 @@
-// The cases that README.md gives under "Where fair departs from the weights", in its order. Times
-// are in microseconds.
+// The cases that EXAMPLES.md gives under "Where fair departs from the weights", in its order.
+// Times are in microseconds.
 
 import vcpusched { Cap, Host, Outcome, Policy, Vcpu, Weight }
 import ./helpers { all_busy, busy, total_used, two_fair_cores, wakes_late }

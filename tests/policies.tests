@@ -24,7 +24,7 @@ test "under credit, which is the default, an idle guest's time is shared equally
   expect steal(report) == [[16_625, 13_375, 0], [16_625, 13_375, 0]]
 }
 
-// README.md gives this case under "Comparing the policies".
+// README.md gives this case under "Choosing a policy".
 test "over a long run beside an idle guest, only fair keeps to the weights" {
   (host, times) = each((one_core, (1_337_500, 1_662_500)), (one_fair_core, (750_000, 2_250_000)))
   report = vcpusched.run(host, 100, () => [busy(1), busy(3), idle(12)])

@@ -119,7 +119,8 @@ test "a slice that outlasts the credit still stops at the cap" {
   expect report.vcpus[0].parking is none
 }
 
-// The rest are the cases that README.md gives under "Who gains and who loses".
+// The rest are the cases that EXAMPLES.md gives under "Who gains and who loses by a shortest
+// slice".
 test "the last of many equal vCPUs never run, unless the policy is fair" {
   guests = List.filled(40, Guest { weight: 1 })
   (before, _) = run_logged(one_core, 4, guests)
