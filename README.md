@@ -147,7 +147,7 @@ A real hypervisor doesn't switch to a guest for a few microseconds. With `Host {
 - A slice is still shorter if the period ends sooner, **or if the vCPU's cap has less left.** It's then offered just what's left, so capped guests can still get slivers.
 - The limit is on what's offered. An action may use less, or nothing, and is charged just what it reports.
 - Under fair the setting is accepted but changes nothing, since only a cap or the period's end cuts a slice short there.
-- Under credit, who gains depends on the whole host, so run yours with and without the setting. On one core with no spare time, a vCPU gains exactly if it gets a slice that's longer than the credit that it has left. With spare time that rule doesn't hold, and it doesn't always help to be declared first. The same ones can lose in every period, and **a vCPU with less credit than the shortest slice may never run at all,** which shows as steal.
+- Under credit, who gains depends on the whole host, so run yours with and without the setting. On one core, if every vCPU is busy and has no cap, one gains exactly if it gets a slice that's longer than the credit that it has left. With spare time that rule doesn't hold, and it doesn't always help to be declared first. The same ones can lose in every period, and **a vCPU with less credit than the shortest slice may never run at all,** which shows as steal.
 
 ### Ranges, and what panics
 The ranges of weights, caps, counts and times are checked at run time, where you build them, and one that's out of range panics. For a number from outside, use `Weight.of`, `Count.of`, `Length.of` or `Percent.of`, which return none. A `Cap` has no `of`, so check a fraction first: its numerator is from 0 to its denominator, which is at least 1. Likewise, check that a host's `shortest_slice` is no more than its `slice`. `split` panics if it has no weights or a negative total, and `total` and `period_table` do if there's no such vCPU.

@@ -190,6 +190,11 @@ fn settle_debts(
     account == Account { ..old accounts[i], debt: account.debt }
   }
 
+  claim every i, before in old accounts {
+    spec wanted_all = before.used + before.whole_steal(period, period_end) == period
+    before.leaves_debt(accounts[i].debt, mark, if wanted_all { -longest_head_start } else { 0 })
+  }
+
   for edit account in accounts {
     // Only a vCPU that wanted a core all the time can be owed any, so nobody saves up by resting.
     time_wanted = account.used + account.whole_steal(period, period_end)
@@ -208,7 +213,7 @@ fn open_accounts(edit accounts: [Account], total: Micros, period: Micros) {
     account == Account {
       ..old accounts[i],
       credit: account.credit,
-      allowance: account.allowance,
+      allowance: allowance_for(account.cap, period),
       used: 0,
       steal: 0,
     }
@@ -217,10 +222,17 @@ fn open_accounts(edit accounts: [Account], total: Micros, period: Micros) {
   shares = credits.split(accounts.map(account => account.stake()), total)
   for i, edit account in accounts {
     account.credit = shares[i]
-    account.allowance = if account.cap is some(cap) { cap.allowance(period) } else { period }
+    account.allowance = allowance_for(account.cap, period)
     account.used = 0
     account.steal = 0
   }
+}
+
+fn allowance_for(cap: Cap?, period: Micros) -> Micros {
+  claim result <= period and fits_cap(result, cap, period)
+  claim result == period or not fits_cap(result + 1, cap, period)
+
+  if cap is some(fraction) { fraction.allowance(period) } else { period }
 }
 
 fn Account.stake(self) -> credits.Stake {
@@ -367,6 +379,9 @@ pub fn Machine.end_turn(edit self, turn: Turn, ending: Ending) {
   prove every i in 0..@accounts.size {
     @standing(i) == (old self).standing(i).after(if i == turn.vcpu { used } else { 0 })
   }
+
+  prove @keeps_pace_with_steady_vcpus()
+  prove @keeps_to_weights()
 }
 
 // How long a vCPU was ready but had no core, in the period that's just over.

@@ -145,6 +145,11 @@ fn run_period(edit state: Machine, edit rows: [VcpuReport], vcpus: [Vcpu], numbe
     // Nor is its parking written over. Without these two steps, the search is long.
     invariant reports_causes(rows) and keeps_parkings(old rows, rows)
 
+    // Without this step, the search for the claim on the history is long.
+    invariant continues_from(old state.period_end, old state.history, state.history)
+    invariant state.period_end == old state.period_end + state.period
+
+    prove turn.start >= old state.period_end
     if run_turn(edit state, vcpus, turn, number) is some(cause) {
       rows[turn.vcpu].parking = Parking { period: number, at: turn.start * 1us, cause }
     }

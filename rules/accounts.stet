@@ -28,11 +28,11 @@ spec fn Machine.keeps_to_caps(self) -> Bool {
 
 // Nor is one held to less than its cap allows, which would let a core idle while it has work.
 spec fn Machine.allows_all_of_caps(self) -> Bool {
-  every account in @accounts {
-    @period_end == 0
-      or account.allowance == @period
-      or not fits_cap(account.allowance + 1, account.cap, @period)
-  }
+  every account in @accounts { @period_end == 0 or account.has_full_allowance(@period) }
+}
+
+spec fn Account.has_full_allowance(self, period: Int) -> Bool {
+  @allowance == period or not fits_cap(@allowance + 1, @cap, period)
 }
 
 pub spec fn fits_cap(time: Int, cap: Cap?, period: Int) -> Bool {
@@ -72,7 +72,6 @@ spec fn Machine.has_reopened_accounts_of(self, before: Machine) -> Bool {
       and account.steal == 0
       and account.ready_at == before.accounts[i].ready_at
       and account.is_parked == before.accounts[i].is_parked
-      and (account.allowance == @period
-        or not fits_cap(account.allowance + 1, account.cap, @period))
+      and account.has_full_allowance(@period)
   }
 }

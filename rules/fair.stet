@@ -24,20 +24,24 @@ spec fn Machine.has_debts_of(self, before: Machine) -> Bool {
 // Whether, under fair, `settled` has the debts that this period leaves.
 spec fn Machine.settles_to(self, settled: [Account]) -> Bool {
   settled.size == @accounts.size and every i, account in @accounts {
-    if @policy is :fair { @leaves_debt(account, settled[i].debt, @debt_floor(account)) }
+    if @policy is :fair {
+      account.leaves_debt(settled[i].debt, @mark, @debt_floor(account))
+    }
   }
 }
 
 // Whether, under fair on one core, `settled` has the debts that a floor of 0 would leave.
 spec fn Machine.settles_with_no_head_start(self, settled: [Account]) -> Bool {
   settled.size == @accounts.size and every i, account in @accounts {
-    if @policy is :fair and @cores.size == 1 { @leaves_debt(account, settled[i].debt, 0) }
+    if @policy is :fair and @cores.size == 1 { account.leaves_debt(settled[i].debt, @mark, 0) }
   }
 }
 
 // Whether `debt` is the time that a vCPU has above the mark, or `floor` if that's more.
-spec fn Machine.leaves_debt(self, account: Account, debt: Int, floor: Int) -> Bool {
-  levels.is_debt(debt, account.time_owed(), account.weight, @mark, floor)
+spec fn Account.leaves_debt(self, debt: Int, mark: Level, floor: Int) -> Bool {
+  opaque
+
+  levels.is_debt(debt, @time_owed(), @weight, mark, floor)
 }
 
 // A new debt stops at 0, unless its vCPU was running or kept waiting for the whole period. Then it
