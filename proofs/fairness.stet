@@ -118,6 +118,7 @@ proof fn turn_keeps_pace(state: Machine, turn: Turn, used: Micros) {
       }
     }
   } by {
+    // The steady vCPU was ready too, so the one that was chosen has no higher a level.
     prove is_ahead(state.accounts[turn.vcpu], state.accounts[j], j < turn.vcpu)
     pace_after_turn(
       state.standing(i),
